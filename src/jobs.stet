@@ -1,0 +1,42 @@
+// What a deck declares: jobs, their steps, and the files that each step uses.
+
+// A step's result code, which is its command's exit code.
+pub type Code = Int where 0 <= it <= 255
+
+pub data Job { name: Text, max_restarts: Size = 2, steps: List<Step> = [] }
+
+pub data Step {
+  name: Text,
+  reads: List<Text> = [],
+  creates: List<Text> = [],
+  extends: List<Text> = [],
+  deletes: List<Text> = [],
+  skip_if: List<Condition> = [],
+  highest_accepted: Code = 0,
+  command: Text? = none,
+}
+
+// A test of an earlier step's result code. `step` is that step's position in the job.
+pub data Condition { step: Size, comparison: Comparison, code: Code }
+
+pub table Comparison | symbol: Str {
+  equal              | "="
+  not_equal          | "!="
+  below              | "<"
+  at_most            | "<="
+  above              | ">"
+  at_least           | ">="
+}
+
+// A temporary file belongs to one job, and lasts until that job ends or fails.
+pub fn is_temporary(file: Str) -> Bool { file.starts_with("TEMP.") }
+
+// Whether the step leaves a new version of the file.
+pub fn Step.writes(self, file: Text) -> Bool {
+  (@creates.has(file) or @extends.has(file)) and not @deletes.has(file)
+}
+
+// Whether the step creates, extends or deletes the file.
+pub fn Step.changes(self, file: Text) -> Bool {
+  @creates.has(file) or @extends.has(file) or @deletes.has(file)
+}
