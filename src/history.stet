@@ -1,0 +1,45 @@
+// What follows from a job's history, which has the outcome of each step that's done, in order.
+// The next step to run is the one at `history.size`, so a restart just cuts the history short.
+import ./jobs { Code, Condition, Job, Step }
+
+pub type Outcome = ran(Code) | skipped
+
+// As on a mainframe, a test of a step that was skipped is false. So is one of a step that isn't
+// done yet.
+pub fn is_met(condition: Condition, history: [Outcome]) -> Bool {
+  some(:ran(code)) = history.get(condition.step) else return false
+  match condition.comparison {
+    :equal => code == condition.code
+    :not_equal => code != condition.code
+    :below => code < condition.code
+    :at_most => code <= condition.code
+    :above => code > condition.code
+    :at_least => code >= condition.code
+  }
+}
+
+// Returns a condition that skips the step, if the history meets one.
+pub fn skip_reason(step: Step, history: [Outcome]) -> Condition? {
+  step.skip_if.first_where(condition => is_met(condition, history))
+}
+
+// Returns the last step that ran and created, extended or deleted the file.
+pub fn last_change(job: Job, history: [Outcome], file: Text) -> Size? {
+  require history.size <= job.steps.size
+
+  for at in reverse 0..history.size {
+    if history[at] is :ran(_) and job.steps[at].changes(file) { return at }
+  }
+
+  none
+}
+
+// Where the next step finds a file: as it was before the job, as a step left it, or nowhere.
+pub type Version = original | written_by(Size) | deleted_by(Size)
+
+pub fn current_version(job: Job, history: [Outcome], file: Text) -> Version {
+  require history.size <= job.steps.size
+
+  at = last_change(job, history, file) else return :original
+  if job.steps[at].writes(file) { :written_by(at) } else { :deleted_by(at) }
+}
