@@ -31,6 +31,9 @@ pub table Comparison | symbol: Str {
 // A temporary file belongs to one job, and lasts until that job ends or fails.
 pub fn is_temporary(file: Str) -> Bool { file.starts_with("TEMP.") }
 
+// The files whose records the step is given.
+pub fn Step.inputs(self) -> List<Text> { @reads + @extends.filter(file => not @reads.has(file)) }
+
 // Whether the step leaves a new version of the file.
 pub fn Step.writes(self, file: Text) -> Bool {
   (@creates.has(file) or @extends.has(file)) and not @deletes.has(file)
