@@ -1,0 +1,69 @@
+import system { FakeDisk }
+import ./deck
+
+with Fs, Disk, FileInfo, FileControl = FakeDisk.new()
+
+// Gives the test a job with these steps, and a data folder in which F has one record.
+fn with_workspace(steps: Str, work: fn(Workspace)) {
+  data = io.Folder.open_or_create("data")
+  data.save("F", "old\n")
+  job = deck.parse("job J\n{steps}")[0]
+  work(Workspace { data, job })
+}
+
+test "a step gets the files that it declares, and no others" {
+  with_workspace("step A\nreads F\ncreates G\nextends H\ndeletes I", workspace => {
+    data = workspace.data
+    for file in ["G", "I", "OTHER"] { data.save(file, "stale\n") }
+    workspace.prepare([])
+
+    folder = workspace.step_folder(0)
+    files = data.list_names(folder).map(name => "{name}={data.read_text("{folder}/{name}")}")
+    expect files == ["F=old\n", "G=", "H="]
+
+    data.save("{folder}/STRAY", "")
+    expect workspace.tidy(0) == ["STRAY"]
+    expect data.list_names(folder) == ["G", "H"]
+  })
+}
+
+test "a step can't read a file that's missing or deleted" {
+  with_workspace("step A\nreads G\ndeletes F\nstep B\nreads F", workspace => {
+    expect workspace.prepare([]) fails MissingInput { file: "G" }
+    expect workspace.prepare([:ran(0)]) fails MissingInput { file: "F" }
+    workspace.prepare([:skipped])
+  })
+}
+
+test "an extended file has to keep its old records" {
+  (contents, effect) = each(
+    ("old\n", Effect.extended(0)),
+    ("old\na\nb", Effect.extended(2)),
+    ("new\na\n", Effect.overwritten),
+    ("ol", Effect.overwritten),
+  )
+
+  with_workspace("step A\nextends F", workspace => {
+    workspace.prepare([])
+    workspace.data.save("{workspace.step_folder(0)}/F", contents)
+    expect workspace.outputs([]) == [Output { file: "F", effect }]
+
+    workspace.data.remove("{workspace.step_folder(0)}/F")
+    expect workspace.outputs([]) == [Output { file: "F", effect: :removed }]
+  })
+}
+
+test "a step that's undone starts again from the same records" {
+  with_workspace("step A\nextends F\nstep B\nextends F", workspace => {
+    data = workspace.data
+    workspace.prepare([])
+    data.save("{workspace.step_folder(0)}/F", "old\na\n")
+    workspace.prepare([:ran(0)])
+    data.save("{workspace.step_folder(1)}/F", "old\na\nb\n")
+
+    workspace.undo(1)
+    workspace.prepare([:ran(0)])
+    expect data.read_text("{workspace.step_folder(1)}/F") == "old\na\n"
+    expect data.read_text("F") == "old\n"
+  })
+}
