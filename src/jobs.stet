@@ -31,6 +31,9 @@ pub table Comparison | symbol: Str {
 // A temporary file belongs to one job, and lasts until that job ends or fails.
 pub fn is_temporary(file: Str) -> Bool { file.starts_with("TEMP.") }
 
+// Every file that the job's steps declare, once each.
+pub fn Job.files(self) -> List<Text> { Set.of(@steps.flat_map(step => step.files())).keys() }
+
 // Every file that the step declares, once each.
 pub fn Step.files(self) -> List<Text> { Set.of(@reads + @creates + @extends + @deletes).keys() }
 

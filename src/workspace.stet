@@ -24,8 +24,10 @@ fn Workspace.job_folder(self) -> Text { "{work_folder}/{@job.name}" }
 
 pub fn Workspace.step_folder(self, step: Size) -> Text { "{@job_folder()}/{step}" }
 
+pub fn Workspace.draft_folder(self) -> Text { "{@job_folder()}/draft" }
+
 // Returns the path of the file as the history has left it, or none if there's no such file.
-pub fn Workspace.locate(self, history: [Outcome], file: Text) -> Text? {
+fn Workspace.locate(self, history: [Outcome], file: Text) -> Text? {
   match current_version(@job, history, file) {
     :written_by(step) => "{@step_folder(step)}/{file}"
     :deleted_by(_) => none
