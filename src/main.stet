@@ -1,27 +1,49 @@
-// restart DECK
+// restart DECK DATA
 import cli
 import io
 import system
+import ./data_folder { Night }
 import ./deck
+import ./night { Shift }
 
-// Checks a deck of batch jobs.
+const exit_unfinished: u8 = 1
+const exit_not_started: u8 = 2
+const exit_trouble: u8 = 3
+
+// Runs a deck of batch jobs, and restarts each one that fails from its latest safe step.
 data Options {
-  deck: cli.File,  // the file that declares the jobs
+  deck: cli.File,    // the file that declares the jobs
+  data: cli.File,    // the folder of permanent files
+  night: Night = 1,  // a job that has finished on this night isn't run again
 }
 
-Options is cli.Cli { deck as "DECK" }
+Options is cli.Cli { deck as "DECK", data as "DATA" }
 
 fn report_error(exit_code: u8, message: Str) -> u8 {
   io.report(exit_code, "restart: {system.unquoted_line(message)}")
 }
 
-fn main() -> u8 {
-  options = cli.read<Options>("restart") catch e { return cli.report(e) }
-  text = io.read_text(options.deck.path()) catch e { return report_error(2, "{e}") }
-  jobs = deck.parse(text) catch e {
-    return report_error(2, "line {e.line_number} of the deck: {e.problem}")
+fn run(options: Options) -> u8 {
+  jobs = deck.parse(io.read_text(options.deck.path())) catch deck.InvalidDeck(e) {
+    return report_error(exit_not_started, "line {e.line_number} of the deck: {e.problem}")
   }
 
-  Console.print("The deck has {jobs.size.with_noun("job", "jobs")}.")
-  0
+  data = io.Folder.open_or_create(options.data.path())
+  _lock = data.lock(wait: 0s) catch io.Error { reason: :busy, .. } {
+    return report_error(exit_not_started, "another run is using that data folder")
+  }
+
+  data_folder.recover(data)
+  report = night.run(Shift { data, data_path: options.data.path(), night: options.night }, jobs)
+  io.write_stdout(report.log) catch e { return report_error(exit_trouble, "the log is lost: {e}") }
+  if report.trouble is some(error) {
+    return report_error(exit_trouble, "{error}. Mend that, and then run the same night again")
+  }
+
+  if report.all_finished { 0 } else { exit_unfinished }
+}
+
+fn main() -> u8 {
+  options = cli.read<Options>("restart") catch e { return cli.report(e) }
+  run(options) catch e { report_error(exit_not_started, "{e}") }
 }

@@ -1,0 +1,38 @@
+// Stands in for /bin/sh on the simulated machine. A line has commands with `;` between them:
+//
+//     add FILE RECORD    copy FROM TO    clear FILE    say WORD    sleep SECONDS    exit CODE
+//
+// `on N` in front of a command keeps it to the job's Nth attempt. `copy` adds to the end of TO.
+import io
+import tasks
+
+pub fn run() -> u8 {
+  line = Env.args().last() else panic("the shell needs a line")
+  for command in line.split(';') {
+    exit = run_command(command.words().list()) catch _ { 99 }
+    if exit is some(code) { return code }
+  }
+
+  0
+}
+
+fn run_command(words: [Str]) -> u8? {
+  match words {
+    ["on", attempt, ..] => if "{Env.get("ATTEMPT") else ""}" == attempt {
+      return run_command(words[2..])
+    }
+    ["add", file, record] => add(file, "{record}\n")
+    ["copy", from, to] => add(to, io.read_text("./{from}"))
+    ["clear", file] => io.save("./{file}", "", durable: false)
+    ["say", word] => Console.print(word)
+    ["sleep", seconds] => _ = tasks.sleep(1s * number(seconds))
+    ["exit", code] => return u8(number(code))
+    else => panic("the fake shell has no such command")
+  }
+
+  none
+}
+
+fn number(word: Str) -> Int { word.to_int() else panic("expected a number") }
+
+fn add(file: Str, records: Str) { io.open_to_write("./{file}", durable: false).add(records) }

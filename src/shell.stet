@@ -1,0 +1,49 @@
+// Runs a step's command.
+import exec
+import ./jobs { Code }
+
+// The log keeps this much of the end of what a command prints.
+const max_printed_bytes = 8192
+
+pub type Exit = code(Code) | abend(reason: Text)
+
+// `printed` is the end of its output and errors, and `omitted_bytes` is the size of the rest.
+pub data Run { exit: Exit, printed: List<u8>, omitted_bytes: Int }
+
+pub fn run(command: Str, folder: Path, attempt: Int) -> Run {
+  options = exec.Start {
+    folder: folder.any_links(),
+    error: :same_as_output,
+    settings: [exec.any_env("ATTEMPT", "{attempt}")],
+    // Nothing that the command starts may go on writing after the step has ended.
+    group: :tree(0s),
+  }
+
+  var printed = List<u8>(), omitted_bytes = 0
+  exit = {
+    result = exec.run_streaming(exec.any_shell("/bin/sh", command), options, on_output: chunk => {
+      printed.extend(chunk)
+      excess = max(printed.size - max_printed_bytes, 0)
+      printed.remove_range(0, excess)
+      omitted_bytes += excess
+    })
+
+    exit_of(result.status)
+  } catch e {
+    Exit.abend(describe(e.reason))
+  }
+
+  Run { exit, printed, omitted_bytes }
+}
+
+fn exit_of(status: exec.ExitStatus) -> Exit {
+  match status {
+    :exited(code) => :code(Code.of(code) else panic("an exit code is one byte"))
+    :killed(signal) => :abend("it was killed by signal {signal}")
+    else => panic("a command that ran to its end has exited or been killed")
+  }
+}
+
+fn describe(cause: exec.FailureCause) -> Text {
+  if cause is :output_incomplete { "it left a process running" } else { "{cause}" }
+}
