@@ -97,3 +97,79 @@ test "a job that's given up changes nothing" with scenarios {
     },
   )
 }
+
+test "a failed job goes back for its temporary files, and adds its records once" with scenarios {
+  text = """
+    job PAY
+    step OPEN
+      extends LEDGER
+      run add LEDGER open
+    step COPY
+      reads CARDS
+      creates TEMP.HOURS
+      extends LEDGER
+      deletes CARDS
+      run copy CARDS TEMP.HOURS; add LEDGER copied
+    step STAMP
+    step POST
+      reads TEMP.HOURS
+      extends LEDGER
+      run copy TEMP.HOURS LEDGER; on 1 exit 12; add LEDGER posted
+    """
+
+  restart = """
+    POST FAILS: it ended with code 12, and the highest it accepts is 0
+    the temporary file TEMP.HOURS is lost
+    can't restart at POST: it needs TEMP.HOURS from COPY, which is gone
+    can't restart at STAMP: the later step POST needs TEMP.HOURS from COPY, which is gone
+    RESTART 1 of 2 is at COPY, the latest step from which no lost file is needed
+    undo POST
+    take back an addition of 2 records to LEDGER
+    undo STAMP
+    undo COPY
+    take back a new TEMP.HOURS of 2 records
+    take back an addition of 1 record to LEDGER
+    take back the deletion of CARDS
+    COPY starts
+    """
+
+  with_deck(text, () => {
+    log = run_night()
+    expect log.contains(restart) and log.count("OPEN starts") == 1
+    expect read_file("data/LEDGER") == "old\nopen\ncopied\nann\nbob\nposted\n"
+    expect read_file("data/CARDS") is none
+  })
+}
+
+test "a repeated step's new code decides what's skipped" with scenarios {
+  text = """
+    job A
+    step CHECK
+      creates TEMP.T
+      accepts 4
+      run on 1 exit 4
+    step CLEAN
+      skip if CHECK = 4
+      extends LEDGER
+      run add LEDGER clean
+    step WARN
+      skip if CHECK = 0
+      reads TEMP.T
+      extends LEDGER
+      run add LEDGER warn; exit 1
+    """
+
+  with_deck(text, () => {
+    expect run_night().contains("WARN is skipped")
+    expect read_file("data/LEDGER") == "old\nclean\n"
+  })
+}
+
+test "the limit on restarts is for the whole job" with scenarios {
+  limit = each(0..=3)
+  with_deck("job A\nrestarts {limit}\nstep S\nrun on 1 exit 1\nstep T\nrun on 2 exit 1", () => {
+    log = run_night(exit_code: if limit < 2 { 1 } else { 0 })
+    expect log.count("RESTART") == min(limit, 2)
+    expect log.contains("and has none left") == (limit < 2)
+  })
+}

@@ -1,46 +1,114 @@
-// Runs one job's steps, and explains them in its log.
+// Runs one job's steps, restarts it when one fails, and explains all that in its log.
 import ./history { Outcome, skip_reason }
 import ./job_log { JobLog }
-import ./jobs { Code, Condition, Job }
+import ./jobs { Code, Condition, Job, is_temporary }
+import ./restart { Obstacle }
 import ./shell
 import ./workspace { MissingInput, Output, Workspace }
 
 // Why a job can't finish.
 pub data GivenUp { reason: Text }
 
+// `outputs` has what each step in the history wrote, and then what a step that just failed did.
+type Progress { history: List<Outcome> = [], outputs: List<List<Output>> = [], restarts: Size = 0 }
+
 // Runs the job in its workspace, and returns the outcome of every step. `data_path` is the path of
 // the workspace's data folder.
 pub fn run_steps(workspace: Workspace, data_path: Path, edit log: JobLog) -> List<Outcome> {
   job = workspace.job
-  var history = List<Outcome>()
-  while job.steps.get(history.size) is some(step) {
-    if skip_reason(step, history) is some(condition) {
-      log.note("{step.name} is skipped: {explain_skip(job, history, condition)}")
-      history.push(:skipped)
+  var progress = Progress {}
+  while job.steps.get(progress.history.size) is some(step) {
+    if skip_reason(step, progress.history) is some(condition) {
+      log.note("{step.name} is skipped: {explain_skip(job, progress.history, condition)}")
+      progress.history.push(:skipped)
+      progress.outputs.push([])
       continue
     }
 
-    workspace.prepare(history) catch MissingInput(missing) {
-      fail GivenUp { reason: "{step.name} reads {missing.file}, which doesn't exist" }
-    }
-
-    log.note("{step.name} starts")
-    exit = run_command(workspace, data_path, history.size, 1, edit log)
-    outputs = workspace.outputs(history)
-    match judge(exit, step.highest_accepted, outputs) {
+    match run_step(workspace, data_path, edit progress, edit log) {
       :passed(code) => {
         log.note("{step.name} ends with code {code}")
-        report_files(workspace, history.size, outputs, edit log)
-        history.push(:ran(code))
+        at = progress.history.size
+        report_files(workspace, at, progress.outputs[at], edit log)
+        progress.history.push(:ran(code))
       }
       :failed(reason) => {
         log.note("{step.name} FAILS: {reason}")
-        fail GivenUp { reason: "{step.name} failed" }
+        go_back(workspace, edit progress, edit log)
       }
     }
   }
 
-  history
+  progress.history
+}
+
+fn run_step(
+  workspace: Workspace,
+  data_path: Path,
+  edit progress: Progress,
+  edit log: JobLog,
+) -> Verdict {
+  at = progress.history.size
+  step = workspace.job.steps[at]
+
+  // A restart wouldn't help, since no step that ran has made the file.
+  workspace.prepare(progress.history) catch MissingInput(missing) {
+    fail GivenUp { reason: "{step.name} reads {missing.file}, which doesn't exist" }
+  }
+
+  log.note("{step.name} starts")
+  exit = run_command(workspace, data_path, at, progress.restarts + 1, edit log)
+  progress.outputs.push(workspace.outputs(progress.history))
+  judge(exit, step.highest_accepted, progress.outputs[at])
+}
+
+// After a failure, undoes the job as far as its latest safe step.
+fn go_back(workspace: Workspace, edit progress: Progress, edit log: JobLog) {
+  job = workspace.job
+  if progress.restarts >= job.max_restarts {
+    fail GivenUp {
+      reason: "it's allowed {job.max_restarts.with_noun("restart", "restarts")}, and has none left",
+    }
+  }
+
+  for file in workspace.lose_temporary_files(progress.history) {
+    log.detail("the temporary file {file} is lost")
+  }
+
+  plan = restart.plan(job, progress.history)
+  for obstacle in plan.obstacles { log.detail(explain_obstacle(job, obstacle)) }
+  progress.restarts += 1
+  choice = "{job.steps[plan.start].name}, the latest step from which no lost file is needed"
+  log.note("RESTART {progress.restarts} of {job.max_restarts} is at {choice}")
+
+  for at in reverse plan.start..progress.outputs.size {
+    if progress.history.get(at) is some(:skipped) { continue }
+    workspace.undo(at)
+    step = job.steps[at]
+    log.detail("undo {step.name}")
+    for output in progress.outputs[at] { log.detail("  take back {describe(output)}") }
+    if at < progress.history.size {
+      for file in step.deletes.filter(file => not is_temporary(file)) {
+        log.detail("  take back the deletion of {file}")
+      }
+    }
+  }
+
+  progress.history.truncate(plan.start)
+  progress.outputs.truncate(plan.start)
+}
+
+fn explain_obstacle(job: Job, obstacle: Obstacle) -> Text {
+  reader = job.steps[obstacle.reader]
+  who = if obstacle.reader == obstacle.start { "it" } else { "the later step {reader.name}" }
+  needs = if reader.skip_if.any(condition => condition.step >= obstacle.start) {
+    "might run, and needs"
+  } else {
+    "needs"
+  }
+
+  file = "{obstacle.file} from {job.steps[obstacle.writer].name}"
+  "can't restart at {job.steps[obstacle.start].name}: {who} {needs} {file}, which is gone"
 }
 
 fn explain_skip(job: Job, history: [Outcome], condition: Condition) -> Text {

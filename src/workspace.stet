@@ -105,6 +105,21 @@ pub fn Workspace.tidy(self, at: Size) -> List<Text> {
   extras.filter(name => not step.files().has(name))
 }
 
+// Removes every temporary file that the history has written. Returns those that were still in use.
+pub fn Workspace.lose_temporary_files(self, history: [Outcome]) -> List<Text> {
+  var lost = List<Text>()
+  for at in 0..history.size {
+    for file in @job.steps[at].files().filter(file => is_temporary(file)) {
+      path = "{@step_folder(at)}/{file}"
+      if not @data.exists(path) { continue }
+      @data.remove(path, durable: false)
+      if current_version(@job, history, file) == :written_by(at) { lost.push(file) }
+    }
+  }
+
+  lost
+}
+
 pub fn Workspace.undo(self, step: Size) { @data.remove_tree(@step_folder(step), durable: false) }
 
 pub fn Workspace.clear(self) { @data.remove_tree(@job_folder(), durable: false) }
