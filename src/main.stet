@@ -2,6 +2,7 @@
 import cli
 import io
 import system
+import ./board { Initiators }
 import ./data_folder { Night }
 import ./deck
 import ./night { Shift }
@@ -12,9 +13,10 @@ const exit_trouble: u8 = 3
 
 // Runs a deck of batch jobs, and restarts each one that fails from its latest safe step.
 data Options {
-  deck: cli.File,    // the file that declares the jobs
-  data: cli.File,    // the folder of permanent files
-  night: Night = 1,  // a job that has finished on this night isn't run again
+  deck: cli.File,               // the file that declares the jobs
+  data: cli.File,               // the folder of permanent files
+  night: Night = 1,             // a job that has finished on this night isn't run again
+  initiators: Initiators = 32,  // how many jobs may run at once
 }
 
 Options is cli.Cli { deck as "DECK", data as "DATA" }
@@ -34,7 +36,14 @@ fn run(options: Options) -> u8 {
   }
 
   data_folder.recover(data)
-  report = night.run(Shift { data, data_path: options.data.path(), night: options.night }, jobs)
+  shift = Shift {
+    data,
+    data_path: options.data.path(),
+    night: options.night,
+    initiators: options.initiators,
+  }
+
+  report = night.run(shift, jobs)
   io.write_stdout(report.log) catch e { return report_error(exit_trouble, "the log is lost: {e}") }
   if report.trouble is some(error) {
     return report_error(exit_trouble, "{error}. Mend that, and then run the same night again")

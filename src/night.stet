@@ -1,18 +1,26 @@
-// Runs a deck's jobs, and writes the final log.
+// Runs a deck's jobs, each in a task of its own, and writes the final log.
 import io
+import tasks
+import ./board { Board, Initiators }
 import ./data_folder { Night }
+import ./footprint { Clash }
 import ./job_log { JobLog }
 import ./jobs { Job }
 import ./runner { GivenUp }
 import ./workspace { Workspace }
 
+shared port Schedule = Board { try_start, end, has_ended, has_free_initiator }
+
+const job_ended = tasks.Notify.new()
+
 // Where and how the jobs run. `data_path` is the path of `data`.
-pub data Shift { data: read io.Folder, data_path: Path, night: Night }
+pub data Shift { data: read io.Folder, data_path: Path, night: Night, initiators: Initiators }
 
 table Ending | label: Str         | is_finished: Bool {
   finished   | "finished"         | true
   earlier    | "finished earlier" | true
   given_up   | "given up"         | false
+  held       | "held"             | false
   stopped    | "stopped"          | false
 }
 
@@ -25,10 +33,7 @@ pub fn run(shift: Shift, jobs: [Job]) -> Report {
   began = Clock.monotonic()
   var reports = jobs.map(_ => JobReport { log: JobLog(began) })
   trouble: io.Error? = {
-    for at, job in jobs {
-      reports[at].ending = run_job(shift, job, edit reports[at].log)
-    }
-
+    run_jobs(shift, jobs, edit reports)
     none
   } catch e {
     e
@@ -38,12 +43,59 @@ pub fn run(shift: Shift, jobs: [Job]) -> Report {
   Report { log: final_log(shift.night, jobs, reports), all_finished, trouble }
 }
 
-fn run_job(shift: Shift, job: Job, edit log: JobLog) -> Ending {
-  if data_folder.has_finished(shift.data, shift.night, job) {
-    log.note("is skipped: it has already finished on night {shift.night}")
-    return :earlier
+// A job that fails here cancels the others, and never lets go of its files.
+fn run_jobs(shift: Shift, jobs: [Job], edit reports: [JobReport]) {
+  with Schedule = Board(jobs, shift.initiators) {
+    for at, job in jobs {
+      if not data_folder.has_finished(shift.data, shift.night, job) { continue }
+      reports[at].log.note("the job is skipped: it has already finished on night {shift.night}")
+      reports[at].ending = :earlier
+      Schedule.end(at, true)
+    }
+
+    tasks.each(edit reports, (at, report) => {
+      if report.ending is not :earlier {
+        report.ending = wait_for_turn(shift, jobs, at, edit report.log)
+          else run_job(shift, jobs[at], edit report.log)
+        Schedule.end(at, report.ending.is_finished)
+        job_ended.wake_all()
+      }
+    })
+  }
+}
+
+// Returns none once the job has started, or else how it has ended without starting.
+fn wait_for_turn(shift: Shift, jobs: [Job], at: Size, edit log: JobLog) -> Ending? {
+  while not tasks.is_canceled() {
+    match Schedule.try_start(at) {
+      :started => return none
+      :wait_for_job(other, clash) => {
+        log.note("the job waits for {explain_clash(jobs[other], clash)}")
+        _ = job_ended.wait_until(() => Schedule.has_ended(other))
+      }
+      :wait_for_initiator => {
+        log.note(
+          "the job waits for an initiator: {shift.initiators} of {shift.initiators} are busy"
+        )
+        _ = job_ended.wait_until(() => Schedule.has_free_initiator())
+      }
+      :held_by(other, clash) => {
+        log.note("the job is held: it has to follow {explain_clash(jobs[other], clash)}")
+        log.detail("{jobs[other].name} didn't finish, so this job is skipped until it has")
+        return :held
+      }
+    }
   }
 
+  log.note("the job is stopped before it starts")
+  :stopped
+}
+
+fn explain_clash(other: Job, clash: Clash) -> Text {
+  "{other.name}, which {clash.theirs.verb} {clash.file}, a file that this job {clash.mine.verb}"
+}
+
+fn run_job(shift: Shift, job: Job, edit log: JobLog) -> Ending {
   workspace = Workspace { data: shift.data, job }
   log.note("the job starts")
   problem: Text? = {
