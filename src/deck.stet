@@ -1,4 +1,5 @@
 // Reads a deck, the text file that declares the jobs. README.md describes its statements.
+import time
 import ./jobs { Code, Comparison, Condition, Job, Step, is_temporary }
 
 const max_name_bytes = 44  // A mainframe's limit on the name of a data set.
@@ -64,6 +65,7 @@ fn add_to_step(edit step: Step, earlier: [Step], keyword: Str, operands: Str) {
     "deletes" => add_files(edit step.deletes, operands)
     "skip" => step.skip_if.push(parse_condition(operands, earlier))
     "accepts" => step.highest_accepted = parse_code(operands)
+    "time" => step.time_limit = parse_time_limit(operands)
     "run" => {
       if step.command is not none { fail mistake("{step.name} already has a command") }
       if operands.is_empty() or operands.has(0) { fail mistake("expected a shell command") }
@@ -121,6 +123,11 @@ fn parse_name(word: Str) -> Text {
 fn parse_code(word: Str) -> Code {
   number = word.parse_digits(10) else fail mistake("expected a result code from 0 to 255")
   Code.of(number) else fail mistake("expected a result code from 0 to 255")
+}
+
+fn parse_time_limit(text: Str) -> Duration {
+  if time.parse_duration(text) is some(limit) and limit > 0s { return limit }
+  fail mistake("expected a time limit, as in `time 90s`")
 }
 
 fn parse_count(word: Str) -> Size {

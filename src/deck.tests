@@ -6,6 +6,7 @@ const sample = """
       reads CARDS RATES CARDS
       creates TEMP.HOURS
       accepts 4
+      time 1m30s
       run grep -v '#' CARDS > TEMP.HOURS
 
     step POST
@@ -22,6 +23,7 @@ test "reads every statement" {
     reads: ["CARDS", "RATES"],
     creates: ["TEMP.HOURS"],
     highest_accepted: 4,
+    time_limit: 90s,
     command: "grep -v '#' CARDS > TEMP.HOURS",
   }
 
@@ -56,6 +58,7 @@ test "says where a mistake is, and what it is" {
   expect problem(step + "reads TEMP.X") == "4: no earlier step of this job writes TEMP.X"
   expect problem(step + "creates F\nextends F") == "5: a step can't both create and extend F"
   expect problem(step + "accepts 256") == "4: expected a result code from 0 to 255"
+  expect problem(step + "time 0s") == "4: expected a time limit, as in `time 90s`"
   expect problem(step + "run") == "4: expected a shell command"
   expect problem(step + "run a\nrun b") == "5: S already has a command"
   expect problem(step + "skip R > 0") == "4: expected a condition, as in `skip if CHECK > 4`"

@@ -14,6 +14,7 @@ pub data Step {
   skip_if: List<Condition> = [],
   highest_accepted: Code = 0,
   command: Text? = none,
+  time_limit: Duration = forever,
 }
 
 // A test of an earlier step's result code. `step` is that step's position in the job.

@@ -262,3 +262,11 @@ test "a second run on the same folder is refused" with scenarios {
     expect first.wait_for_exit(2m) == 0 and read_file("data/LEDGER") == "old\na\n"
   })
 }
+
+test "a step that runs out of time fails, and is restarted" with scenarios {
+  with_deck("job A\nstep S\nextends LEDGER\ntime 1m\nrun add LEDGER a; on 1 sleep 9000", () => {
+    (log, minutes) = timed_night()
+    expect minutes == 1 and log.contains("S FAILS: it ran past its time limit of 60s")
+    expect read_file("data/LEDGER") == "old\na\n"
+  })
+}

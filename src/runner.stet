@@ -126,9 +126,10 @@ fn run_command(
   attempt: Int,
   edit log: JobLog,
 ) -> shell.Exit {
-  command = workspace.job.steps[at].command else return :code(0)
+  step = workspace.job.steps[at]
+  command = step.command else return :code(0)
   folder = data_path.inside(workspace.step_folder(at)) else panic("a job's name is a file name")
-  run = shell.run(command, folder, attempt)
+  run = shell.run(command, folder, attempt, step.time_limit)
   if run.omitted_bytes > 0 {
     log.detail("(the first {run.omitted_bytes} bytes are left out)")
   }

@@ -10,7 +10,7 @@ pub type Exit = code(Code) | abend(reason: Text)
 // `printed` is the end of its output and errors, and `omitted_bytes` is the size of the rest.
 pub data Run { exit: Exit, printed: List<u8>, omitted_bytes: Int }
 
-pub fn run(command: Str, folder: Path, attempt: Int) -> Run {
+pub fn run(command: Str, folder: Path, attempt: Int, time_limit: Duration) -> Run {
   options = exec.Start {
     folder: folder.any_links(),
     error: :same_as_output,
@@ -19,9 +19,10 @@ pub fn run(command: Str, folder: Path, attempt: Int) -> Run {
     group: :tree(0s),
   }
 
+  program = exec.any_shell("/bin/sh", command)
   var printed = List<u8>(), omitted_bytes = 0
   exit = {
-    result = exec.run_streaming(exec.any_shell("/bin/sh", command), options, on_output: chunk => {
+    result = exec.run_streaming(program, options, time_limit, on_output: chunk => {
       printed.extend(chunk)
       excess = max(printed.size - max_printed_bytes, 0)
       printed.remove_range(0, excess)
@@ -30,7 +31,7 @@ pub fn run(command: Str, folder: Path, attempt: Int) -> Run {
 
     exit_of(result.status)
   } catch e {
-    Exit.abend(describe(e.reason))
+    Exit.abend(describe(e.reason, time_limit))
   }
 
   Run { exit, printed, omitted_bytes }
@@ -44,6 +45,10 @@ fn exit_of(status: exec.ExitStatus) -> Exit {
   }
 }
 
-fn describe(cause: exec.FailureCause) -> Text {
-  if cause is :output_incomplete { "it left a process running" } else { "{cause}" }
+fn describe(cause: exec.FailureCause, time_limit: Duration) -> Text {
+  match cause {
+    :timed_out => "it ran past its time limit of {time_limit}"
+    :output_incomplete => "it left a process running"
+    else => "its command couldn't run: {cause}"
+  }
 }
