@@ -1,11 +1,16 @@
 // restart DECK DATA
 import cli
 import io
+import sockets
 import system
+import unix
 import ./board { Initiators }
 import ./data_folder { Night }
 import ./deck
 import ./night { Shift }
+
+const stop_signals: List<unix.SignalKind> = [:int, :term, :hup]
+const time_to_stop = 30s  // how long the jobs get to clean up after one of those
 
 const exit_unfinished: u8 = 1
 const exit_not_started: u8 = 2
@@ -43,8 +48,9 @@ fn run(options: Options) -> u8 {
     initiators: options.initiators,
   }
 
-  report = night.run(shift, jobs)
+  (report, signal) = sockets.until_signal(stop_signals, time_to_stop, () => night.run(shift, jobs))
   io.write_stdout(report.log) catch e { return report_error(exit_trouble, "the log is lost: {e}") }
+  if signal is some(received) { Signals.exit_with_signal(received) }
   if report.trouble is some(error) {
     return report_error(exit_trouble, "{error}. Mend that, and then run the same night again")
   }

@@ -270,3 +270,34 @@ test "a step that runs out of time fails, and is restarted" with scenarios {
     expect read_file("data/LEDGER") == "old\na\n"
   })
 }
+
+test "a signal stops the jobs and prints the log, and the next run does the rest" with scenarios {
+  text = """
+    job QUICK
+    step S
+      extends LEDGER
+      run add LEDGER quick
+    job SLOW
+    step S
+      extends LEDGER
+      run add LEDGER slow; sleep 60
+    job LAST
+    step S
+      extends LEDGER
+      run add LEDGER last
+    """
+
+  with_deck(text, () => {
+    process = start_command("deck data")
+    wait(30s)
+    process.signal(:term)
+    expect process.wait_for_exit(10s) == 143
+
+    log = process.stdout()
+    expect ["QUICK: finished", "SLOW: stopped", "LAST: stopped"].all(line => log.contains(line))
+    expect not log.contains("RESTART") and read_file("data/LEDGER") == "old\nquick\n"
+
+    _ = run_night()
+    expect read_file("data/LEDGER") == "old\nquick\nslow\nlast\n"
+  })
+}

@@ -109,16 +109,33 @@ fn run_job(shift: Shift, job: Job, edit log: JobLog) -> Ending {
     }
   }
 
-  if problem is some(reason) {
+  ending: Ending = if tasks.is_canceled() {
+    log.note("the job is stopped, along with the whole run")
+    :stopped
+  } else if problem is some(reason) {
     log.note("the job is given up: {reason}")
-    log.detail("its permanent files are left as they were before it started")
+    :given_up
   } else {
-    data_folder.commit(workspace, shift.night)
-    log.note("the job finishes, and its changes are saved")
+    save_changes(workspace, shift.night, edit log)
+    :finished
   }
 
-  workspace.clear() catch e { log.detail("its work files couldn't be removed: {e}") }
-  if problem is none { :finished } else { :given_up }
+  if not ending.is_finished {
+    log.detail("its permanent files are as they were before it started")
+  }
+
+  as_cleanup(() => workspace.clear()) catch e { log.detail("its work files weren't removed: {e}") }
+  ending
+}
+
+fn save_changes(workspace: Workspace, night: Night, edit log: JobLog) {
+  tasks.uncanceled(forever, () => data_folder.commit(workspace, night)) catch e {
+    log.note("saving the job's changes fails, which stops the whole run: {e}")
+    log.detail("the next run will either save them all or run this job again")
+    fail e
+  }
+
+  log.note("the job finishes, and its changes are saved")
 }
 
 fn final_log(night: Night, jobs: [Job], reports: [JobReport]) -> Text {

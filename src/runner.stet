@@ -1,4 +1,5 @@
 // Runs one job's steps, restarts it when one fails, and explains all that in its log.
+import tasks
 import ./history { Outcome, skip_reason }
 import ./job_log { JobLog }
 import ./jobs { Code, Condition, Job, is_temporary }
@@ -58,6 +59,9 @@ fn run_step(
 
   log.note("{step.name} starts")
   exit = run_command(workspace, data_path, at, progress.restarts + 1, edit log)
+
+  // A command that was stopped from outside hasn't failed, so it mustn't be restarted.
+  if tasks.is_canceled() { fail GivenUp { reason: "the run was stopped" } }
   progress.outputs.push(workspace.outputs(progress.history))
   judge(exit, step.highest_accepted, progress.outputs[at])
 }
