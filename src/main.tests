@@ -1,5 +1,7 @@
 // These tests run the real main on a simulated machine.
-import server/scenarios { CommandResult, read_file, run_command, start_command, wait, write_file }
+import server/scenarios {
+  CommandResult, power_loss, read_file, run_command, start_command, wait, write_file,
+}
 import ./fake_shell
 
 // Runs a scene on a machine that has this deck, and a data folder with CARDS and LEDGER.
@@ -299,5 +301,43 @@ test "a signal stops the jobs and prints the log, and the next run does the rest
 
     _ = run_night()
     expect read_file("data/LEDGER") == "old\nquick\nslow\nlast\n"
+  })
+}
+
+const two_posting_jobs = """
+  job ANN
+  step COPY
+    reads CARDS
+    creates TEMP.T
+    extends LEDGER
+    deletes CARDS
+    run copy CARDS TEMP.T; add LEDGER copied
+  step POST
+    reads TEMP.T
+    extends LEDGER
+    creates REPORT
+    run copy TEMP.T LEDGER; on 1 exit 1; add REPORT done
+  job CAL
+  step POST
+    extends LEDGER
+    run add LEDGER cal
+  job DEE
+  step POST
+    extends OTHER
+    run add OTHER dee
+  """
+
+test "whatever fails, running the night again adds each record exactly once" with scenarios {
+  with_deck(two_posting_jobs, () => {
+    _ = simulate(() => run_command("deck data"))
+
+    _ = run_night()
+    power_loss()
+
+    // CAL goes first if a fault made ANN give up.
+    ledger = read_file("data/LEDGER")
+    expect ledger == "old\ncopied\nann\nbob\ncal\n" or ledger == "old\ncal\ncopied\nann\nbob\n"
+    expect read_file("data/REPORT") == "done\n" and read_file("data/OTHER") == "dee\n"
+    expect read_file("data/CARDS") is none
   })
 }
