@@ -3,6 +3,7 @@ import server/scenarios {
   CommandResult, power_loss, read_file, run_command, start_command, wait, write_file,
 }
 import ./fake_shell
+import ./model
 
 // Runs a scene on a machine that has this deck, and a data folder with CARDS and LEDGER.
 fn with_deck(text: Str, scene: fn()) {
@@ -339,5 +340,18 @@ test "whatever fails, running the night again adds each record exactly once" wit
     expect ledger == "old\ncopied\nann\nbob\ncal\n" or ledger == "old\ncal\ncopied\nann\nbob\n"
     expect read_file("data/REPORT") == "done\n" and read_file("data/OTHER") == "dee\n"
     expect read_file("data/CARDS") is none
+  })
+}
+
+test "the files end up as if the jobs had run in turn, and no step had failed" (
+  sketch: model.NightSketch,
+) with scenarios {
+  (files, finished) =
+    model.outcome(sketch, Map.of_pairs([("CARDS", "ann\nbob\n"), ("LEDGER", "old\n")]))
+  with_deck(model.deck_text(sketch), () => {
+    log = run_night(exit_code: if finished == 3 { 0 } else { 1 })
+    expect log.ends_with("Night 1: {finished} of 3 jobs finished.")
+    expect read_file("data/CARDS") == files.get("CARDS")
+    expect read_file("data/LEDGER") == files.get("LEDGER")
   })
 }
