@@ -12,7 +12,8 @@ pub fn JobLog.note(edit self, line: Str) {
 
 // Adds a line that belongs to the one above. It may hold anything that a command made up.
 pub fn JobLog.detail(edit self, line: Str) {
-  @text.add("               {printf.replace_control_chars(line.replace("\n", " "))}\n")
+  one_line = line.replace("\n", " ").replace("\t", " ")
+  @text.add("               {printf.replace_control_chars(one_line)}\n")
 }
 
 fn timestamp(elapsed: Duration) -> Text {

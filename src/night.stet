@@ -145,5 +145,6 @@ fn final_log(night: Night, jobs: [Job], reports: [JobReport]) -> Text {
   }
 
   finished = reports.count(report => report.ending.is_finished)
-  text + "Night {night}: {finished} of {jobs.size.with_noun("job", "jobs")} finished.\n"
+  text
+    + "Night {night}: {finished.with_commas()} of {jobs.size.with_noun("job", "jobs")} finished.\n"
 }

@@ -48,7 +48,9 @@ fn exit_of(status: exec.ExitStatus) -> Exit {
 fn describe(cause: exec.FailureCause, time_limit: Duration) -> Text {
   match cause {
     :timed_out => "it ran past its time limit of {time_limit}"
-    :output_incomplete => "it left a process running"
+    // A run only fails with an exit code if the command's other processes had to be killed.
+    :output_incomplete | :exited(_) => "it left a process running"
+    :killed(signal) => "it was killed by signal {signal}"
     else => "its command couldn't run: {cause}"
   }
 }

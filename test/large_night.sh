@@ -1,0 +1,42 @@
+#!/bin/sh
+# Runs a large night through the built program, $PROGRAM. It starts in an empty folder.
+set -eu
+export BUSY="$PWD/busy"
+
+# Every job fails once, after it has added its record. While it runs, it holds a folder named for
+# its ledger, which no other job could make.
+jobs=300
+for job in $(seq $jobs); do
+  ledger=LEDGER$((job % 10))
+  cat <<END
+job J$job
+  step OPEN
+    creates TEMP.RECORD
+    run { [ \$ATTEMPT = 2 ] || mkdir "\$BUSY.$ledger"; } && echo $job > TEMP.RECORD
+  step POST
+    reads TEMP.RECORD
+    extends $ledger
+    run cat TEMP.RECORD >> $ledger; [ \$ATTEMPT = 2 ] && rmdir "\$BUSY.$ledger"
+END
+done > deck
+
+# A chain of 255 steps, a mainframe's most, hands on a file. The last one fails, so all are repeated.
+{
+  printf 'job CHAIN\nstep S1\ncreates TEMP.F1\n'
+  for step in $(seq 2 255); do
+    printf 'step S%s\nreads TEMP.F%s\ncreates TEMP.F%s\n' $step $((step - 1)) $step
+  done
+  echo 'run [ $ATTEMPT = 2 ]'
+} >> deck
+
+# A file of five million records is extended twice, and the second try is kept.
+mkdir data
+seq 5000000 > data/BIG
+printf 'job BIG\nstep S\nextends BIG\nrun echo 5000001 >> BIG; [ $ATTEMPT = 2 ]\n' >> deck
+
+"$PROGRAM" deck data > log
+[ "$(grep -c 'RESTART 1 of 2 is at OPEN' log)" = $jobs ]
+[ "$(grep -c 'FAILS' log)" = $((jobs + 2)) ]
+grep -q 'RESTART 1 of 2 is at S1,' log
+for ledger in $(seq 10); do seq $ledger 10 $jobs | diff - data/LEDGER$((ledger % 10)); done
+seq 5000001 | cmp - data/BIG

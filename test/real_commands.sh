@@ -1,0 +1,82 @@
+#!/bin/sh
+# Runs the built program, $PROGRAM, with a real shell and real signals. It starts in an empty folder.
+set -eu
+
+# Runs a deck, saves its log in the file log, and checks its exit code.
+expect_exit() {
+  code=0
+  "$PROGRAM" "$2" data > log || code=$?
+  [ "$code" = "$1" ] || { echo "$2: expected exit code $1, but got $code"; cat log; exit 1; }
+}
+
+expect_log() {
+  grep -qF -- "$1" log || { echo "expected '$1' in the log"; cat log; exit 1; }
+}
+
+expect_file() {
+  printf "$2" | diff - "data/$1"
+}
+
+# The example in README.md.
+expect_exit 0 "$(dirname "$0")/../examples/class.deck"
+expect_log 'RESTART 1 of 2 is at SORT'
+expect_file LEDGER 'ann 800\nbob 700\ncal 760\n'
+
+# Commands that misbehave.
+ln -s LEDGER data/ALIAS
+cat > unruly <<'END'
+job LEAVES
+  step S
+    accepts 4
+    run sleep 100 & exit 4
+job DIES
+  step S
+    run kill -9 $$
+job HANGS
+  restarts 0
+  step S
+    time 200ms
+    run trap '' TERM; sleep 100
+job LINKS
+  step S
+    creates LINK
+    run rm LINK; ln -s /dev/null LINK
+job ALIASES
+  step S
+    extends ALIAS
+job CHATTERS
+  step S
+    run seq 100000; printf '\033[2J'
+END
+expect_exit 1 unruly
+expect_log 'S FAILS: it left a process running'
+expect_log 'S FAILS: it was killed by signal 9'
+expect_log 'S FAILS: it ran past its time limit of 200ms'
+expect_log "S FAILS: it didn't leave a file named LINK"
+expect_log "it's a symbolic link"
+expect_log 'bytes are left out'
+expect_log '| 100000'
+expect_log 'Night 1: 1 of 6 jobs finished.'
+if grep -q "$(printf '\033')" log; then echo "a control character reached the log"; exit 1; fi
+
+# The run is killed after a step has added its record, and a private file stays private.
+chmod 600 data/LEDGER
+export MARK="$PWD/mark"
+cat > killed <<'END'
+job LATE
+  step ADD
+    extends LEDGER
+    run echo 'dee 1' >> LEDGER
+  step PAUSE
+    run [ -e "$MARK" ] || { touch "$MARK"; sleep 100; }
+END
+"$PROGRAM" killed data > log &
+run=$!
+tries=0
+while [ ! -e mark ] && [ $((tries += 1)) -lt 600 ]; do sleep 0.1; done
+kill -9 $run
+wait $run 2> /dev/null || true
+expect_file LEDGER 'ann 800\nbob 700\ncal 760\n'
+expect_exit 0 killed
+expect_file LEDGER 'ann 800\nbob 700\ncal 760\ndee 1\n'
+ls -l data/LEDGER | grep -q '^-rw-------'
