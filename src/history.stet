@@ -18,14 +18,38 @@ pub fn is_met(condition: Condition, history: [Outcome]) -> Bool {
   }
 }
 
+pub spec fn is_skipped(step: Step, history: [Outcome]) -> Bool {
+  any condition in step.skip_if { is_met(condition, history) }
+}
+
 // Returns a condition that skips the step, if the history meets one.
 pub fn skip_reason(step: Step, history: [Outcome]) -> Condition? {
+  claim (result is none) == (not is_skipped(step, history))
+
   step.skip_if.first_where(condition => is_met(condition, history))
 }
 
+pub spec fn has_changed(job: Job, history: [Outcome], at: Int, file: Text) -> Bool {
+  0 <= at < history.size
+    and at < job.steps.size
+    and history[at] is :ran(_)
+    and job.steps[at].changes(file)
+}
+
+// Whether the file is as the step `at` wrote it.
+pub spec fn is_written_by(job: Job, history: [Outcome], at: Int, file: Text) -> Bool {
+  has_changed(job, history, at, file)
+    and job.steps[at].writes(file)
+    and every later in at + 1..history.size { not has_changed(job, history, later, file) }
+}
+
 // Returns the last step that ran and created, extended or deleted the file.
-pub fn last_change(job: Job, history: [Outcome], file: Text) -> Size? {
+fn last_change(job: Job, history: [Outcome], file: Text) -> Size? {
   require history.size <= job.steps.size
+  claim if result is some(at) { has_changed(job, history, at, file) }
+  claim every later in 0..history.size {
+    if has_changed(job, history, later, file) { result is some(at) and later <= at }
+  }
 
   for at in reverse 0..history.size {
     if history[at] is :ran(_) and job.steps[at].changes(file) { return at }
@@ -39,6 +63,12 @@ pub type Version = original | written_by(Size) | deleted_by(Size)
 
 pub fn current_version(job: Job, history: [Outcome], file: Text) -> Version {
   require history.size <= job.steps.size
+  claim every at: Size {
+    (result == :written_by(at)) == is_written_by(job, history, at, file)
+  }
+
+  claim (result is :original)
+    == every at in 0..history.size { not has_changed(job, history, at, file) }
 
   at = last_change(job, history, file) else return :original
   if job.steps[at].writes(file) { :written_by(at) } else { :deleted_by(at) }

@@ -2,7 +2,7 @@
 //
 // A failure loses all of the job's temporary files. Its permanent files can be put back as they
 // were before any step, so they never stand in the way.
-import ./history { Outcome, current_version, skip_reason }
+import ./history { Outcome, current_version, is_met, is_skipped, is_written_by, skip_reason }
 import ./jobs { Job, Step, is_temporary }
 
 // Why a restart can't begin at the step `start`: `reader` may need a file that's gone, which
@@ -12,9 +12,44 @@ pub data Obstacle { start: Size, reader: Size, file: Text, writer: Size }
 // `obstacles` has one for each step that was passed over, from the failed step backward.
 pub data Plan { start: Size, obstacles: List<Obstacle> }
 
+// Whether `reader` may be left with the version of the file that `writer` wrote in the kept
+// history.
+spec fn is_obstacle(job: Job, kept: [Outcome], reader: Int, file: Text, writer: Int) -> Bool {
+  kept.size <= reader < job.steps.size
+    and not is_skipped(job.steps[reader], kept)
+    and (job.steps[reader].reads.has(file) or job.steps[reader].extends.has(file))
+    and is_lost(job, kept, reader, file, writer)
+}
+
+spec fn is_lost(job: Job, kept: [Outcome], reader: Int, file: Text, writer: Int) -> Bool {
+  require reader <= job.steps.size
+
+  is_temporary(file)
+    and is_written_by(job, kept, writer, file)
+    and every between in kept.size..reader {
+      not (job.steps[between].changes(file) and cannot_be_skipped(job.steps[between], kept))
+    }
+}
+
+spec fn cannot_be_skipped(step: Step, kept: [Outcome]) -> Bool {
+  every condition in step.skip_if { condition.step < kept.size and not is_met(condition, kept) }
+}
+
+spec fn is_safe(job: Job, kept: [Outcome]) -> Bool {
+  every reader: Size, file: Text, writer: Size { not is_obstacle(job, kept, reader, file, writer) }
+}
+
 // Returns the latest safe restart for a job that failed in the step after this history.
 pub fn plan(job: Job, history: [Outcome]) -> Plan {
   require history.size < job.steps.size
+  claim result.start <= history.size and is_safe(job, history[..result.start])
+
+  // Every later step is ruled out, by an obstacle that's really there.
+  claim result.obstacles.size == history.size - result.start
+  claim every at, found in result.obstacles {
+    found.start == history.size - at
+      and is_obstacle(job, history[..found.start], found.reader, found.file, found.writer)
+  }
 
   var obstacles = List<Obstacle>()
   for start in reverse 1..history.size + 1 {
@@ -28,6 +63,10 @@ pub fn plan(job: Job, history: [Outcome]) -> Plan {
 // Looks at every step that's still to come after `kept`, even those past the one that failed.
 fn find_obstacle(job: Job, kept: [Outcome]) -> Obstacle? {
   require kept.size <= job.steps.size
+  claim if result is none { is_safe(job, kept) }
+  claim if result is some(found) {
+    found.start == kept.size and is_obstacle(job, kept, found.reader, found.file, found.writer)
+  }
 
   for reader in kept.size..job.steps.size {
     step = job.steps[reader]
@@ -45,6 +84,9 @@ fn find_obstacle(job: Job, kept: [Outcome]) -> Obstacle? {
 // Returns the step that wrote the file, if `reader` could be left with that lost version of it.
 fn lost_writer(job: Job, kept: [Outcome], reader: Size, file: Text) -> Size? {
   require kept.size <= reader <= job.steps.size
+  claim every writer: Size {
+    (result == writer) == is_lost(job, kept, reader, file, writer)
+  }
 
   if not is_temporary(file) { return none }
   :written_by(writer) = current_version(job, kept, file) else return none
@@ -59,4 +101,30 @@ fn lost_writer(job: Job, kept: [Outcome], reader: Size, file: Text) -> Size? {
 // A step that's run again may end with another code, so a test of it could go either way.
 fn is_sure_to_run(step: Step, kept: [Outcome]) -> Bool {
   step.skip_if.all(condition => condition.step < kept.size) and skip_reason(step, kept) is none
+}
+
+// The harm that a restart must never do. Take any way that the job could go on from the chosen
+// step, whatever codes its steps end with. If a step runs and reads or extends a temporary file,
+// it gets one that was written since the restart.
+pub proof fn no_step_is_left_with_a_lost_file(
+  job: Job,
+  history: [Outcome],
+  rerun: [Outcome],
+  reader: Size,
+  file: Text,
+  writer: Size,
+) {
+  require history.size < job.steps.size and rerun.size <= job.steps.size
+
+  spec start = plan(job, history).start
+
+  require start <= reader < rerun.size and rerun[..start] == history[..start]
+  require every at in start..rerun.size {
+    (rerun[at] is :skipped) == (skip_reason(job.steps[at], rerun[..at]) is not none)
+  }
+
+  require rerun[reader] is :ran(_) and is_temporary(file)
+  require job.steps[reader].reads.has(file) or job.steps[reader].extends.has(file)
+
+  claim if current_version(job, rerun[..reader], file) == :written_by(writer) { writer >= start }
 }
