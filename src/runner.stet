@@ -68,6 +68,16 @@ fn run_step(
 
 // After a failure, undoes the job as far as its latest safe step.
 fn go_back(workspace: Workspace, edit progress: Progress, edit log: JobLog) {
+  require progress.history.size < workspace.job.steps.size
+  claim if succeeds {
+    old progress.restarts < progress.restarts <= workspace.job.max_restarts
+  }
+
+  claim if succeeds {
+    progress.history
+      == (old progress.history)[..restart.plan(workspace.job, old progress.history).start]
+  }
+
   job = workspace.job
   if progress.restarts >= job.max_restarts {
     fail GivenUp {
