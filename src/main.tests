@@ -168,6 +168,31 @@ test "a repeated step's new code decides what's skipped" with scenarios {
   })
 }
 
+test "the log says why a step that might be skipped can't be counted on" with scenarios {
+  text = """
+    job A
+    step FIRST
+      creates TEMP.T
+    step CHECK
+      accepts 4
+      run on 1 exit 8
+    step AGAIN
+      skip if CHECK = 4
+      creates TEMP.T
+    step USE
+      skip if CHECK = 2
+      reads TEMP.T
+    """
+
+  restart = """
+    can't restart at CHECK: the later step USE might run, and needs TEMP.T from FIRST, which is gone
+    AGAIN creates it too, but isn't sure to run
+    RESTART 1 of 2 is at FIRST
+    """
+
+  with_deck(text, () => { expect run_night().contains(restart) })
+}
+
 test "the limit on restarts is for the whole job" with scenarios {
   limit = each(0..=3)
   with_deck("job A\nrestarts {limit}\nstep S\nrun on 1 exit 1\nstep T\nrun on 2 exit 1", () => {

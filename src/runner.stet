@@ -90,7 +90,7 @@ fn go_back(workspace: Workspace, edit progress: Progress, edit log: JobLog) {
   }
 
   plan = restart.plan(job, progress.history)
-  for obstacle in plan.obstacles { log.detail(explain_obstacle(job, obstacle)) }
+  for obstacle in plan.obstacles { explain_obstacle(job, obstacle, edit log) }
   progress.restarts += 1
   choice = "{job.steps[plan.start].name}, the latest step from which no lost file is needed"
   log.note("RESTART {progress.restarts} of {job.max_restarts} is at {choice}")
@@ -112,7 +112,7 @@ fn go_back(workspace: Workspace, edit progress: Progress, edit log: JobLog) {
   progress.outputs.truncate(plan.start)
 }
 
-fn explain_obstacle(job: Job, obstacle: Obstacle) -> Text {
+fn explain_obstacle(job: Job, obstacle: Obstacle, edit log: JobLog) {
   reader = job.steps[obstacle.reader]
   who = if obstacle.reader == obstacle.start { "it" } else { "the later step {reader.name}" }
   needs = if reader.skip_if.any(condition => condition.step >= obstacle.start) {
@@ -122,7 +122,16 @@ fn explain_obstacle(job: Job, obstacle: Obstacle) -> Text {
   }
 
   file = "{obstacle.file} from {job.steps[obstacle.writer].name}"
-  "can't restart at {job.steps[obstacle.start].name}: {who} {needs} {file}, which is gone"
+  log.detail(
+    "can't restart at {job.steps[obstacle.start].name}: {who} {needs} {file}, which is gone"
+  )
+
+  // A step that was sure to run and replace the file would have removed the obstacle.
+  for step in job.steps[obstacle.start..obstacle.reader] {
+    if step.creates.has(obstacle.file) {
+      log.detail("  {step.name} creates it too, but isn't sure to run")
+    }
+  }
 }
 
 fn explain_skip(job: Job, history: [Outcome], condition: Condition) -> Text {
