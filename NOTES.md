@@ -24,3 +24,29 @@ SPEC.md is a short brief. These are the choices that its owner is likeliest to w
 4. A job that changes a file never runs alongside another job using that file.
 5. A job's changes to permanent files are kept in full or not at all.
 6. The final log explains every wait, skip and restart choice.
+
+## Other rules that a user would notice
+- A name is a capital followed by up to 43 capitals, digits, dots, underscores or hyphens.
+- A deck with a mistake runs no job. It's a mistake to read a temporary file that no earlier step
+  writes, or to both create and extend a file in one step.
+- A test of a step that was skipped is false.
+- A step that reads a missing file gives its job up at once, since a restart wouldn't make the file.
+  So does a file that can't be copied, or a link or a folder in a file's place. Deleting a missing
+  file is harmless.
+- A step also fails if it's killed, leaves a process running, overwrites a file that it extends or
+  removes a file that it writes.
+- A step that both reads and creates a file gets its old records, and may rewrite them.
+- Changes to a file that a step only reads are dropped. So are files that it doesn't declare, which
+  the log names.
+- A restart also takes back the deletions of the steps that it repeats.
+- A job holds all of its files from start to end, even those of steps that turn out to be skipped.
+- A job that follows a held job is held by the same rule as if that one had been given up.
+- Finished jobs are remembered by night and name, in `.restart` in the data folder. So one that's
+  edited after it has finished, or has the same name in another deck, isn't run again that night.
+- A job that was given up, stopped or killed begins at its first step in the next run, with a fresh
+  count of restarts.
+- Ctrl-C, SIGTERM and SIGHUP stop the jobs and print the log. A run that's killed prints none.
+- A second run on the same data folder is refused. Other programs aren't kept out, and their edits
+  to a file are lost if a running job goes on to save it.
+- A job waits for as long as a step with no time limit runs.
+- The log has the last 8 KiB of what each command prints. A record is a line.
