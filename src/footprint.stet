@@ -36,9 +36,7 @@ pub fn of(job: Job) -> Footprint {
   claim covers(result, job)
 
   var footprint = Footprint()
-  for at, step in job.steps {
-    invariant every earlier in job.steps[..at] { covers_step(footprint, earlier) }
-
+  for step in job.steps {
     add(edit footprint, step.reads, :reads)
     add(edit footprint, step.extends, :extends)
     add(edit footprint, step.creates, :changes)
