@@ -354,6 +354,7 @@ const two_posting_jobs = """
   """
 
 test "whatever fails, running the night again adds each record exactly once" with scenarios {
+  set_time_limit(120s)
   with_deck(two_posting_jobs, () => {
     _ = simulate(() => run_command("deck data"))
 
