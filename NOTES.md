@@ -7,6 +7,12 @@ SPEC.md is a short brief. These are the choices that its owner is likeliest to w
   pretend programs.
 - **When are temporary files gone?** All of a job's are lost when it fails, as on a mainframe, and
   not only those that a step has deleted.
+- **How far back does a restart *have* to go?** Each skip that tests a step which will be run again
+  is taken to go either way, by itself. So a restart goes further back than any real codes call for
+  if such skips cancel out, or if the tested step's `accepts` settles one. An example is a step that
+  remakes a lost file and the step that reads it, when both say `skip if CHECK = 4`. It's always
+  safe, and the log names the step that "might run" or "isn't sure to run". An exact answer would
+  have to search the mixes of codes, whose number can double with each step.
 - **Which result codes are failures?** All but 0, unless the step says that it accepts more.
 - **What's left of a job that's given up?** Nothing, so that submitting it again can't add its
   records twice. A real mainframe would keep what its good steps wrote.

@@ -29,6 +29,13 @@ pub fn skip_reason(step: Step, history: [Outcome]) -> Condition? {
   step.skip_if.first_where(condition => is_met(condition, history))
 }
 
+// Whether the history skips just the steps that its own codes call for.
+pub spec fn obeys_skips(job: Job, history: [Outcome]) -> Bool {
+  history.size <= job.steps.size and every at in 0..history.size {
+    (history[at] is :skipped) == is_skipped(job.steps[at], history[..at])
+  }
+}
+
 pub spec fn has_changed(job: Job, history: [Outcome], at: Int, file: Text) -> Bool {
   0 <= at < history.size
     and at < job.steps.size

@@ -2,7 +2,9 @@
 //
 // A failure loses all of the job's temporary files. Its permanent files can be put back as they
 // were before any step, so they never stand in the way.
-import ./history { Outcome, current_version, is_met, is_skipped, is_written_by, skip_reason }
+import ./history {
+  Outcome, current_version, is_met, is_skipped, is_written_by, obeys_skips, skip_reason,
+}
 import ./jobs { Job, Step, is_temporary }
 
 // Why a restart can't begin at the step `start`: `reader` may need a file that's gone, which
@@ -127,4 +129,33 @@ pub proof fn no_step_is_left_with_a_lost_file(
   require job.steps[reader].reads.has(file) or job.steps[reader].extends.has(file)
 
   claim if current_version(job, rerun[..reader], file) == :written_by(writer) { writer >= start }
+}
+
+// The other harm is to go back for nothing. Take a step that was passed over, and any way that the
+// job could have gone on from it. The obstacle's reader would have run, and been left with the lost
+// file. That leaves out an obstacle whose reader, or a step that would change its file first, tests
+// the code of a step that's run again. Skips on any other steps make no difference.
+pub proof fn a_later_restart_would_miss_a_file(
+  job: Job,
+  history: [Outcome],
+  found: Obstacle,
+  rerun: [Outcome],
+) {
+  require history.size < job.steps.size and plan(job, history).obstacles.has(found)
+  require obeys_skips(job, rerun)
+  require found.start <= history.size and found.start <= found.reader < rerun.size
+  require rerun[..found.start] == history[..found.start]
+  require every at in found.start..=found.reader {
+    if at == found.reader or job.steps[at].changes(found.file) {
+      every condition in job.steps[at].skip_if { condition.step < found.start }
+    }
+  }
+
+  spec reader = job.steps[found.reader]
+
+  claim rerun[found.reader] is :ran(_)
+  claim is_temporary(found.file)
+    and (reader.reads.has(found.file) or reader.extends.has(found.file))
+  claim found.writer < found.start
+    and is_written_by(job, rerun[..found.reader], found.writer, found.file)
 }

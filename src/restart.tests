@@ -70,6 +70,27 @@ test "it doesn't count on the code of a step that will be run again" {
   expect restart_step(maker, one_done) == "A"
 }
 
+// This is an open question in NOTES.md. No mix of codes would miss a file after a restart at B.
+test "it doesn't work out that skips on a repeated step's code cancel out" {
+  steps = each(
+    "C, skip if B = 4, creates TEMP.T; D, skip if B = 4, reads TEMP.T",
+    "C, skip if B = 4, creates TEMP.T; D, skip if B != 4, creates TEMP.T; E, reads TEMP.T",
+  )
+
+  expect restart_step("step A, creates TEMP.T; B, accepts 4; {steps}", one_done) == "A"
+}
+
+test "a skip that has nothing to do with the lost file doesn't take it further back" {
+  steps = each(
+    "C, skip if B = 4; D, creates TEMP.T; E, reads TEMP.T",
+    "C, creates TEMP.T; D, skip if B = 4, reads TEMP.T",
+    "C, skip if B = 4, creates TEMP.U; D, reads TEMP.U",
+    "C, skip if A = 0, skip if B = 4, reads TEMP.T",
+  )
+
+  expect restart_step("step A, creates TEMP.T; B, accepts 4; {steps}", one_done) == "B"
+}
+
 type Use = nothing | reads | creates | extends | deletes | reads_and_deletes | rewrites
 type Pick = Int where 0 <= it <= 5
 
@@ -92,48 +113,95 @@ fn sketched_step(at: Size, sketch: Sketch) -> Step {
   step
 }
 
-// Plays the job through with these codes, and loses its files just before the step `start`.
-fn misses_a_file(job: Job, ones: [Bool], start: Int) -> Bool {
-  var present = Set<Text>(), lost = Set<Text>(), ended_with_one = Set<Int>()
+// Which steps are skipped, if those in `ones` end with code 1 and the rest with 0.
+fn skips_for(job: Job, ones: [Bool]) -> List<Bool> {
+  var skips = List<Bool>()
+  for step in job.steps {
+    skips.push(step.skip_if.any(condition => ones[condition.step] and not skips[condition.step]))
+  }
+
+  skips
+}
+
+// Plays the job through with these skips, and loses its files just before the step `start`.
+fn misses_a_file(job: Job, skips: [Bool], start: Int) -> Bool {
+  var present = Set<Text>(), lost = Set<Text>()
   for at, step in job.steps {
     if at == start { lost = copy present }
-    if step.skip_if.any(condition => ended_with_one.has(condition.step)) { continue }
+    if skips[at] { continue }
     if (step.reads + step.extends).any(file => lost.has(file)) { return true }
     for file in step.creates + step.extends + step.deletes { _ = lost.swap_remove(file) }
     present.extend(step.creates + step.extends)
     for file in step.deletes { _ = present.swap_remove(file) }
-    if ones[at] { _ = ended_with_one.add(at) }
   }
 
   false
+}
+
+// Every list that differs from `flags` only where `is_free` allows.
+fn mixes(flags: [Bool], is_free: fn(Int) -> Bool) -> List<List<Bool>> {
+  var found: List<List<Bool>> = [[]]
+  for at, flag in flags {
+    choices: List<Bool> = if is_free(at) { [false, true] } else { [flag] }
+    found = found.flat_map(earlier => choices.map(choice => earlier + [choice]))
+  }
+
+  found
 }
 
 // Tries every mix of codes that the steps from `start` on could end with.
 fn may_miss_a_file(job: Job, ones: [Bool], start: Int) -> Bool {
-  for mix in 0..1 << ones.size {
-    mixed =
-      List.filled_by(ones.size, at => if at < start { ones[at] } else { (mix >> at) % 2 == 1 })
-    if misses_a_file(job, mixed, start) { return true }
-  }
+  mixes(ones, at => at >= start).any(mix => misses_a_file(job, skips_for(job, mix), start))
+}
 
-  false
+// Whether the step's skip depends on one that a restart at `start` would run again.
+fn has_open_skip(step: Step, start: Int) -> Bool {
+  step.skip_if.any(condition => condition.step >= start)
+}
+
+fn sketched_failure(sketches: [Sketch], failed: Pick) -> (Job, List<Bool>, List<Outcome>) {
+  steps = List.filled_by(sketches.size, at => sketched_step(at, sketches[at]))
+  job = Job { name: "J", steps }
+  ones = sketches.map(sketch => sketch.code_is_one)
+  skips = skips_for(job, ones)
+  history: List<Outcome> = List.filled_by(failed, at => if skips[at] {
+    :skipped
+  } else if ones[at] {
+    :ran(1)
+  } else {
+    :ran(0)
+  })
+
+  (job, ones, history)
 }
 
 test "matches a model that tries every future" (sketches: [Sketch; 6], failed: Pick) {
-  job = Job { name: "J", steps: List.filled_by(6, at => sketched_step(at, sketches[at])) }
-  ones = sketches.map(sketch => sketch.code_is_one)
-  var history = List<Outcome>()
-  for at in 0..failed {
-    is_skipped = skip_reason(job.steps[at], history) is not none
-    history.push(if is_skipped { :skipped } else if ones[at] { :ran(1) } else { :ran(0) })
-  }
+  (job, ones, history) = sketched_failure(sketches, failed)
+  chosen = plan(job, history)
+  expect not may_miss_a_file(job, ones, chosen.start)
 
-  start = plan(job, history).start
-  expect not may_miss_a_file(job, ones, start)
-
-  // A later step is passed over only if it's unsafe, or some skip can't be foreseen from there.
-  for later in start + 1..failed + 1 {
-    is_uncertain = job.steps.any(step => step.skip_if.any(condition => condition.step >= later))
-    expect may_miss_a_file(job, ones, later) or is_uncertain
+  // A later step is passed over only if it's unsafe, or there's an open skip on the step that needs
+  // the lost file, or on one that would replace that file first.
+  for later in chosen.start + 1..failed + 1 {
+    obstacle = chosen.obstacles[failed - later]
+    replacers = job.steps[later..obstacle.reader].filter(
+      step => (step.creates + step.extends + step.deletes).has(obstacle.file)
+    )
+    expect may_miss_a_file(job, ones, later)
+      or has_open_skip(job.steps[obstacle.reader], later)
+      or replacers.any(step => has_open_skip(step, later))
   }
+}
+
+test "it's exactly the latest step that's safe whichever way each open skip goes" (
+  sketches: [Sketch; 6],
+  failed: Pick,
+) {
+  (job, ones, history) = sketched_failure(sketches, failed)
+  is_safe_from = List.filled_by(failed + 1, start => {
+    futures = mixes(skips_for(job, ones), at => has_open_skip(job.steps[at], start))
+    not futures.any(skips => misses_a_file(job, skips, start))
+  })
+
+  expect plan(job, history).start == is_safe_from.find_last_where(it_is => it_is)
 }
