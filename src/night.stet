@@ -45,6 +45,9 @@ pub fn run(shift: Shift, jobs: [Job]) -> Report {
 
 // A job that fails here cancels the others, and never lets go of its files.
 fn run_jobs(shift: Shift, jobs: [Job], edit reports: [JobReport]) {
+  claim never uses files except [take_turn, data_folder.has_finished]
+  claim never uses programs except [take_turn]
+
   with Schedule = Board(jobs, shift.initiators) {
     for at, job in jobs {
       if not data_folder.has_finished(shift.data, shift.night, job) { continue }
@@ -55,13 +58,34 @@ fn run_jobs(shift: Shift, jobs: [Job], edit reports: [JobReport]) {
 
     tasks.each(edit reports, (at, report) => {
       if report.ending is not :earlier {
-        report.ending = wait_for_turn(shift, jobs, at, edit report.log)
-          else run_job(shift, jobs[at], edit report.log)
-        Schedule.end(at, report.ending.is_finished)
-        job_ended.wake_all()
+        report.ending = take_turn(shift, jobs, at, edit report.log)
       }
     })
   }
+}
+
+fn take_turn(shift: Shift, jobs: [Job], at: Size, edit log: JobLog) -> Ending {
+  // A job runs its commands and touches files only while the board has it running.
+  claim never uses files except [run_job]
+  claim never uses programs except [run_job]
+  claim before run_job(_, job, _) {
+    job == jobs[at] and last Schedule.try_start(at) returned :started and Schedule.end never called
+  }
+
+  // It's ended once it has stopped doing so, and as finished only if its changes are saved.
+  claim before Schedule.end(job, has_finished) {
+    job == at
+      and has_finished == (data_folder.commit returned _)
+      and (run_job never called or run_job returned _)
+  }
+
+  claim if succeeds { Schedule.end called }
+  claim run_job.calls.size <= 1
+
+  ending = wait_for_turn(shift, jobs, at, edit log) else run_job(shift, jobs[at], edit log)
+  Schedule.end(at, ending.is_finished)
+  job_ended.wake_all()
+  ending
 }
 
 // Returns none once the job has started, or else how it has ended without starting.
