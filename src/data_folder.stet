@@ -42,7 +42,7 @@ pub fn draft(workspace: Workspace, history: [Outcome]) {
         check_replaceable(data, file)
 
         // Staging a copy gives the new version the old one's permissions.
-        version = data.open("{workspace.step_folder(step)}/{file}")
+        version = data.open(workspace.copy_of(step, file))
         data.stage_with(file, at: "{folder}/put/{file}", durable: false, add => {
           version.read_with(chunk => add(chunk))
         })

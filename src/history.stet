@@ -80,3 +80,34 @@ pub fn current_version(job: Job, history: [Outcome], file: Text) -> Version {
   at = last_change(job, history, file) else return :original
   if job.steps[at].writes(file) { :written_by(at) } else { :deleted_by(at) }
 }
+
+// The steps that the file's records come from, in order. A step that extends the file adds to the
+// version that was current when it began, which is what `Workspace.prepare` gives it.
+spec fn contributors(job: Job, history: [Outcome], file: Text) -> [Int] {
+  require history.size <= job.steps.size
+  decreases history.size
+
+  :written_by(at) = current_version(job, history, file) else return []
+  if job.steps[at].creates.has(file) { [at] } else { contributors(job, history[..at], file) + [at] }
+}
+
+// The harm that a repeated step must never do. Wherever a restart has cut the history, a file has a
+// step's records once if that step is in the history, and not at all if it was undone or skipped,
+// or if a later step has replaced or deleted the file.
+pub proof fn a_step_adds_its_records_once(job: Job, history: [Outcome], file: Text, at: Size) {
+  require history.size <= job.steps.size
+  decreases history.size
+
+  spec is_kept = has_changed(job, history, at, file) and job.steps[at].writes(file)
+  spec is_replaced = any later in at + 1..history.size {
+    history[later] is :ran(_)
+      and (job.steps[later].creates.has(file) or job.steps[later].deletes.has(file))
+  }
+
+  claim contributors(job, history, file).count_of(at)
+    == if is_kept and not is_replaced { 1 } else { 0 }
+
+  if current_version(job, history, file) is :written_by(last) {
+    a_step_adds_its_records_once(job, history[..last], file, at)
+  }
+}

@@ -49,6 +49,16 @@ fn run_step(
   edit progress: Progress,
   edit log: JobLog,
 ) -> Verdict {
+  require progress.history.size < workspace.job.steps.size
+
+  // The command runs once, in the folder that has just been set up from the history.
+  claim before shell.run(_, folder, _, _) {
+    shell.run never called
+      and (any Workspace.prepare(_, history) returned _ { history == old progress.history })
+      and data_path.inside(workspace.step_folder(old progress.history.size)) is some(expected)
+      and folder.display() == expected.display()
+  }
+
   at = progress.history.size
   step = workspace.job.steps[at]
 

@@ -24,31 +24,84 @@ fn Workspace.job_folder(self) -> Text { "{work_folder}/{@job.name}" }
 
 pub fn Workspace.step_folder(self, step: Size) -> Text { "{@job_folder()}/{step}" }
 
+// The path of a step's own copy of a file.
+pub fn Workspace.copy_of(self, step: Size, file: Text) -> Text { "{@step_folder(step)}/{file}" }
+
 pub fn Workspace.draft_folder(self) -> Text { "{@job_folder()}/draft" }
 
 // Returns the path of the file as the history has left it, or none if there's no such file.
 fn Workspace.locate(self, history: [Outcome], file: Text) -> Text? {
   match current_version(@job, history, file) {
-    :written_by(step) => "{@step_folder(step)}/{file}"
+    :written_by(step) => @copy_of(step, file)
     :deleted_by(_) => none
     :original => if not is_temporary(file) and @data.exists(file) { file } else { none }
   }
 }
 
-// Sets up the next step's folder. A file that it creates starts empty, unless it reads it too, and
-// so does one that it extends and that doesn't exist yet.
+// Whether `path` is where the history has left the file. An undone step's copy never is.
+spec fn Workspace.is_current(self, history: [Outcome], file: Text, path: Str) -> Bool {
+  match current_version(@job, history, file) {
+    :written_by(step) => step < history.size and path == @copy_of(step, file)
+    :deleted_by(_) => false
+    :original => not is_temporary(file) and path == file
+  }
+}
+
+// Whether the file is known not to exist.
+spec fn Workspace.is_absent(self, history: [Outcome], file: Text) -> Bool {
+  match current_version(@job, history, file) {
+    :written_by(_) => false
+    :deleted_by(_) => true
+    :original => is_temporary(file) or io.Folder.exists(path: file) returned false
+  }
+}
+
+// Sets up the next step's folder.
 pub fn Workspace.prepare(self, history: [Outcome]) {
+  require history.size < @job.steps.size
+  claim never uses files except [io.Folder.make_folders, Workspace.prepare_file]
+  claim before Workspace.prepare_file(_, given, _) { given == history }
+  claim if succeeds {
+    every file in @job.steps[history.size].extends { Workspace.prepare_file(file: file) returned _ }
+  }
+
+  @data.make_folders(@step_folder(history.size), durable: false)
+  files = @job.steps[history.size].files()
+  prove every file in @job.steps[history.size].extends { files.has(file) }
+  for at, file in files {
+    invariant every done in files[..at] { Workspace.prepare_file(file: done) returned _ }
+
+    @prepare_file(history, file)
+  }
+}
+
+// A file that the step creates starts empty, unless it reads it too, and so does one that it
+// extends and that doesn't exist yet.
+fn Workspace.prepare_file(self, history: [Outcome], file: Text) {
+  require history.size < @job.steps.size
+  claim never uses files except [files.read, io.Folder.copy_file, io.Folder.save]
+
+  spec own_copy = @copy_of(history.size, file)
+  spec is_extended = @job.steps[history.size].extends.has(file)
+
+  // The copy of a file that the step extends is replaced by the current version, or is emptied if
+  // there's none. So nothing is left of what an earlier try added.
+  claim if succeeds and is_extended { io.Folder.copy_file returned _ or io.Folder.save returned _ }
+  claim before io.Folder.copy_file(_, from, to, _) {
+    to == own_copy and @is_current(history, file, from)
+  }
+
+  claim before io.Folder.save(_, to, records, _, _) {
+    to == own_copy and records.is_empty() and if is_extended { @is_absent(history, file) }
+  }
+
   step = @job.steps[history.size]
-  folder = @step_folder(history.size)
-  @data.make_folders(folder, durable: false)
-  for file in step.files() {
-    if step.inputs().has(file) and @locate(history, file) is some(source) {
-      @data.copy_file(source, "{folder}/{file}", durable: false)
-    } else if step.reads.has(file) {
-      fail MissingInput { file }
-    } else if step.creates.has(file) or step.extends.has(file) {
-      @data.save("{folder}/{file}", [], durable: false)
-    }
+  if step.inputs().has(file) and @locate(history, file) is some(source) {
+    @data.copy_file(source, @copy_of(history.size, file), durable: false)
+  } else if step.reads.has(file) {
+    fail MissingInput { file }
+  } else if step.creates.has(file) or step.extends.has(file) {
+    @data.save(@copy_of(history.size, file), [], durable: false)
   }
 }
 
@@ -61,7 +114,7 @@ pub fn Workspace.outputs(self, history: [Outcome]) -> List<Output> {
 }
 
 fn Workspace.effect_on(self, history: [Outcome], file: Text) -> Effect {
-  path = "{@step_folder(history.size)}/{file}"
+  path = @copy_of(history.size, file)
   if @data.stat(path)?.kind != :file { return :removed }
 
   written = @data.open(path)
@@ -110,7 +163,7 @@ pub fn Workspace.lose_temporary_files(self, history: [Outcome]) -> List<Text> {
   var lost = List<Text>()
   for at in 0..history.size {
     for file in @job.steps[at].files().filter(file => is_temporary(file)) {
-      path = "{@step_folder(at)}/{file}"
+      path = @copy_of(at, file)
       if not @data.exists(path) { continue }
       @data.remove(path, durable: false)
       if current_version(@job, history, file) == :written_by(at) { lost.push(file) }
