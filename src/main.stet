@@ -31,6 +31,10 @@ fn report_error(exit_code: u8, message: Str) -> u8 {
 }
 
 fn run(options: Options) -> u8 {
+  // No job starts until this run has the lock, and has completed what a killed run was saving.
+  claim before data_folder.recover(_) { io.Folder.lock returned _ }
+  claim before night.run(_, _) { data_folder.recover returned _ }
+
   jobs = deck.parse(io.read_text(options.deck.path())) catch deck.InvalidDeck(e) {
     return report_error(exit_not_started, "line {e.line_number} of the deck: {e.problem}")
   }

@@ -43,13 +43,25 @@ pub fn run(shift: Shift, jobs: [Job]) -> Report {
   Report { log: final_log(shift.night, jobs, reports), all_finished, trouble }
 }
 
+spec fn is_known_unfinished(night: Night, job: Job) -> Bool {
+  data_folder.has_finished(night: night, job: job) returned false
+}
+
 // A job that fails here cancels the others, and never lets go of its files.
 fn run_jobs(shift: Shift, jobs: [Job], edit reports: [JobReport]) {
+  require reports.size == jobs.size
   claim never uses files except [take_turn, data_folder.has_finished]
   claim never uses programs except [take_turn]
 
+  // A job that has finished on this night isn't run again.
+  claim before take_turn(_, _, at, _) { is_known_unfinished(shift.night, jobs[at]) }
+
   with Schedule = Board(jobs, shift.initiators) {
     for at, job in jobs {
+      invariant every done in 0..at {
+        reports[done].ending is :earlier or is_known_unfinished(shift.night, jobs[done])
+      }
+
       if not data_folder.has_finished(shift.data, shift.night, job) { continue }
       reports[at].log.note("the job is skipped: it has already finished on night {shift.night}")
       reports[at].ending = :earlier
@@ -120,6 +132,15 @@ fn explain_clash(other: Job, clash: Clash) -> Text {
 }
 
 fn run_job(shift: Shift, job: Job, edit log: JobLog) -> Ending {
+  // The job is saved at most once, from a whole draft of the history that its steps ended with.
+  claim before data_folder.draft(_, history) { runner.run_steps returned history }
+  claim before data_folder.commit(workspace, night) {
+    workspace.job == job
+      and night == shift.night
+      and data_folder.draft returned _
+      and data_folder.commit never called
+  }
+
   workspace = Workspace { data: shift.data, job }
   log.note("the job starts")
   problem: Text? = {
