@@ -37,7 +37,7 @@ spec fn cannot_be_skipped(step: Step, kept: [Outcome]) -> Bool {
   every condition in step.skip_if { condition.step < kept.size and not is_met(condition, kept) }
 }
 
-spec fn is_safe(job: Job, kept: [Outcome]) -> Bool {
+pub spec fn is_safe(job: Job, kept: [Outcome]) -> Bool {
   every reader: Size, file: Text, writer: Size { not is_obstacle(job, kept, reader, file, writer) }
 }
 
@@ -103,6 +103,25 @@ fn lost_writer(job: Job, kept: [Outcome], reader: Size, file: Text) -> Size? {
 // A step that's run again may end with another code, so a test of it could go either way.
 fn is_sure_to_run(step: Step, kept: [Outcome]) -> Bool {
   step.skip_if.all(condition => condition.step < kept.size) and skip_reason(step, kept) is none
+}
+
+// Whether the next step would read or extend a temporary file as it was before the step `start`.
+pub spec fn needs_a_file_from_before(job: Job, history: [Outcome], start: Int) -> Bool {
+  require history.size < job.steps.size
+
+  step = job.steps[history.size]
+  any file: Text, writer: Size {
+    is_temporary(file)
+      and (step.reads.has(file) or step.extends.has(file))
+      and writer < start
+      and is_written_by(job, history, writer, file)
+  }
+}
+
+pub proof fn a_safe_start_stays_safe(job: Job, history: [Outcome], start: Size) {
+  require start <= history.size < job.steps.size and is_safe(job, history[..start])
+  require obeys_skips(job, history) and not is_skipped(job.steps[history.size], history)
+  claim not needs_a_file_from_before(job, history, start)
 }
 
 // The harm that a restart must never do. Take any way that the job could go on from the chosen

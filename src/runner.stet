@@ -1,6 +1,6 @@
 // Runs one job's steps, restarts it when one fails, and explains all that in its log.
 import tasks
-import ./history { Outcome, skip_reason }
+import ./history { Outcome, is_skipped, obeys_skips, skip_reason }
 import ./job_log { JobLog }
 import ./jobs { Code, Condition, Job, is_temporary }
 import ./restart { Obstacle }
@@ -11,14 +11,42 @@ import ./workspace { MissingInput, Output, Workspace }
 pub data GivenUp { reason: Text }
 
 // `outputs` has what each step in the history wrote, and then what a step that just failed did.
-type Progress { history: List<Outcome> = [], outputs: List<List<Output>> = [], restarts: Size = 0 }
+// `restarted_at` is the step of the latest restart. The temporary files from before it are lost.
+type Progress {
+  history: List<Outcome> = [],
+  outputs: List<List<Output>> = [],
+  restarts: Size = 0,
+  restarted_at: ProofOnly<Size> = proof_only(0),
+}
 
 // Runs the job in its workspace, and returns the outcome of every step. `data_path` is the path of
 // the workspace's data folder.
 pub fn run_steps(workspace: Workspace, data_path: Path, edit log: JobLog) -> List<Outcome> {
+  // However often the job has been restarted, no step is run that needs a lost file.
+  claim before run_step(_, _, progress, _) {
+    not restart.needs_a_file_from_before(workspace.job, progress.history, progress.restarted_at)
+  }
+
+  // Each call but the last is a restart, and one that's over the limit gives the job up.
+  claim before go_back(_, progress, _) {
+    go_back.calls.size == progress.restarts <= workspace.job.max_restarts
+  }
+
+  // Every step has either passed or been skipped, as the codes that were kept call for.
+  claim if succeeds {
+    result.size == workspace.job.steps.size
+      and obeys_skips(workspace.job, result)
+      and has_only_accepted_codes(workspace.job, result)
+  }
+
   job = workspace.job
   var progress = Progress {}
   while job.steps.get(progress.history.size) is some(step) {
+    invariant obeys_skips(job, progress.history) and has_only_accepted_codes(job, progress.history)
+    invariant go_back.calls.size == progress.restarts <= job.max_restarts
+    invariant progress.restarted_at <= progress.history.size
+      and restart.is_safe(job, progress.history[..progress.restarted_at])
+
     if skip_reason(step, progress.history) is some(condition) {
       log.note("{step.name} is skipped: {explain_skip(job, progress.history, condition)}")
       progress.history.push(:skipped)
@@ -26,6 +54,7 @@ pub fn run_steps(workspace: Workspace, data_path: Path, edit log: JobLog) -> Lis
       continue
     }
 
+    proof restart.a_safe_start_stays_safe(job, progress.history, progress.restarted_at)
     match run_step(workspace, data_path, edit progress, edit log) {
       :passed(code) => {
         log.note("{step.name} ends with code {code}")
@@ -41,6 +70,12 @@ pub fn run_steps(workspace: Workspace, data_path: Path, edit log: JobLog) -> Lis
   }
 
   progress.history
+}
+
+spec fn has_only_accepted_codes(job: Job, history: [Outcome]) -> Bool {
+  history.size <= job.steps.size and every at, outcome in history {
+    if outcome is :ran(code) { code <= job.steps[at].highest_accepted }
+  }
 }
 
 fn run_step(
@@ -80,9 +115,12 @@ fn run_step(
 fn go_back(workspace: Workspace, edit progress: Progress, edit log: JobLog) {
   require progress.history.size < workspace.job.steps.size
   claim if succeeds {
-    old progress.restarts < progress.restarts <= workspace.job.max_restarts
+    old progress.restarts + 1 == progress.restarts <= workspace.job.max_restarts
   }
 
+  claim if fails GivenUp(_) { old progress.restarts >= workspace.job.max_restarts }
+
+  claim if succeeds { progress.restarted_at == progress.history.size }
   claim if succeeds {
     progress.history
       == (old progress.history)[..restart.plan(workspace.job, old progress.history).start]
@@ -120,6 +158,7 @@ fn go_back(workspace: Workspace, edit progress: Progress, edit log: JobLog) {
 
   progress.history.truncate(plan.start)
   progress.outputs.truncate(plan.start)
+  progress.restarted_at = proof_only(plan.start)
 }
 
 fn explain_obstacle(job: Job, obstacle: Obstacle, edit log: JobLog) {
@@ -174,6 +213,11 @@ fn run_command(
 type Verdict = passed(Code) | failed(reason: Text)
 
 fn judge(exit: shell.Exit, highest_accepted: Code, outputs: [Output]) -> Verdict {
+  spec is_undamaged = every output in outputs { output.effect is :created(_) | :extended(_) }
+  claim every code: Code {
+    (result == :passed(code)) == (exit == :code(code) and code <= highest_accepted and is_undamaged)
+  }
+
   code = match exit {
     :code(code) => code
     :abend(reason) => return :failed(reason)
