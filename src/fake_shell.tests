@@ -3,12 +3,13 @@
 //     add FILE RECORD    copy FROM TO    clear FILE    say WORD    sleep SECONDS    exit CODE
 //
 // `on N` in front of a command keeps it to the job's Nth attempt. `copy` adds to the end of TO.
+// `$ATTEMPT` is the only variable.
 import io
 import tasks
 
 pub fn run() -> u8 {
   line = Env.args().last() else panic("the shell needs a line")
-  for command in line.split(';') {
+  for command in line.replace("$ATTEMPT", attempt()).split(';') {
     exit = run_command(command.words().list()) catch _ { 99 }
     if exit is some(code) { return code }
   }
@@ -18,9 +19,7 @@ pub fn run() -> u8 {
 
 fn run_command(words: [Str]) -> u8? {
   match words {
-    ["on", attempt, ..] => if "{Env.get("ATTEMPT") else ""}" == attempt {
-      return run_command(words[2..])
-    }
+    ["on", wanted, ..] => if attempt() == wanted { return run_command(words[2..]) }
     ["add", file, record] => add(file, "{record}\n")
     ["copy", from, to] => add(to, io.read_text("./{from}"))
     ["clear", file] => io.save("./{file}", "", durable: false)
@@ -32,6 +31,8 @@ fn run_command(words: [Str]) -> u8? {
 
   none
 }
+
+fn attempt() -> Text { "{Env.get("ATTEMPT") else ""}" }
 
 fn number(word: Str) -> Int { word.to_int() else panic("expected a number") }
 
