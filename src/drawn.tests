@@ -102,13 +102,15 @@ pub fn DrawnNight.deck_text(self) -> Text {
 }
 
 fn command(job: DrawnJob, step: DrawnStep) -> Text {
-  var parts: List<Text> = []
+  sign_in = "sign {job.name} {step.name}"
+  var parts: List<Text> = [sign_in]
   for output in step.writes() {
     for input in step.reads { parts.push("copy {input} {output}") }
     parts.push("add {output} {job.name}.{step.name}.$ATTEMPT")
   }
 
   parts.push("sleep {step.minutes * 60}")
+  parts.push(sign_in)
   for at, code in step.codes { parts.push("on {at + 1} exit {code}") }
   parts.join("; ")
 }

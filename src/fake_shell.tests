@@ -3,9 +3,19 @@
 //     add FILE RECORD    copy FROM TO    clear FILE    say WORD    sleep SECONDS    exit CODE
 //
 // `on N` in front of a command keeps it to the job's Nth attempt. `copy` adds to the end of TO.
-// `$ATTEMPT` is the only variable.
+// `$ATTEMPT` is the only variable. `sign JOB STEP` writes in the logbook, which a test can read.
 import io
 import tasks
+
+pub data Entry { time: MonotonicTime, job: Text, step: Text }
+
+pub data Entries { entries: List<Entry> = [] }
+
+fn Entries.sign(edit self, take entry: Entry) { @entries.push(entry) }
+
+fn Entries.all(self) -> List<Entry> { @entries }
+
+pub shared port Logbook = Entries { sign, all }
 
 pub fn run() -> u8 {
   line = Env.args().last() else panic("the shell needs a line")
@@ -24,6 +34,7 @@ fn run_command(words: [Str]) -> u8? {
     ["copy", from, to] => add(to, io.read_text("./{from}"))
     ["clear", file] => io.save("./{file}", "", durable: false)
     ["say", word] => Console.print(word)
+    ["sign", job, step] => Logbook.sign(Entry { time: Clock.monotonic(), job, step })
     ["sleep", seconds] => _ = tasks.sleep(1s * number(seconds))
     ["exit", code] => return u8(number(code))
     else => panic("the fake shell has no such command")

@@ -54,6 +54,10 @@ fn reasons(job: DrawnJob, other: DrawnJob, harmless: [Text]) -> List<Text> {
   })
 }
 
+pub fn reasons_to_wait(job: DrawnJob, other: DrawnJob) -> List<Text> {
+  reasons(job, other, ["reads"])
+}
+
 pub fn reasons_to_hold(job: DrawnJob, other: DrawnJob) -> List<Text> {
   reasons(job, other, ["reads", "extends"])
 }

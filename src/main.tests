@@ -5,6 +5,8 @@ import server/scenarios {
 import ./fake_shell
 import ./model
 
+with fake_shell.Logbook = fake_shell.Entries {}
+
 // Runs a scene on a machine that has this deck, and a data folder with CARDS and LEDGER.
 fn with_deck(text: Str, scene: fn()) {
   scenarios.run(main, autostart: false, other_programs: _ => fake_shell.run(), () => {

@@ -1,9 +1,13 @@
 // These tests run the real main on drawn nights, and read the whole log.
+import sim
 import server/scenarios { read_file, run_command, write_file }
 import ./drawn { DrawnNight }
-import ./fake_shell
+import ./fake_shell { Logbook }
 import ./log_model { Files, Story }
 import ./main
+import ./timeline { Sighting }
+
+with Logbook = fake_shell.Entries {}
 
 fn first_files() -> Files {
   var files = Files()
@@ -27,39 +31,45 @@ fn expect_files(expected: Files) {
   }
 }
 
-// One job's part of the log. `delays` has its waits and its hold, and `lines` has the rest.
-data Part { heading: Text, delays: List<Text>, lines: List<Text> }
-
-fn parse_part(text: Str) -> Part {
-  lines = text.lines()[1..].map(line => Text(line[13..].trim()))
-  start = lines.find("the job starts") else lines.size
-  Part { heading: text.lines()[0], delays: lines[..start], lines: lines[start..] }
-}
-
-// Runs the night, checks it against the model, and returns the jobs' parts of the log.
-fn run_and_compare(night: DrawnNight) -> List<Part> {
+// Runs the night, and checks its files, its log and the times of its commands.
+fn run_and_check(night: DrawnNight) {
   (files, stories) = log_model.outcome(night, first_files())
   finished = stories.count(story => story.ending == :finished)
 
+  began = Clock.monotonic()
   result = run_command("deck data --initiators {night.initiators}")
   sections = result.stdout.split_text("\n\n").list()
   expect sections.size == stories.size + 1
 
-  parts = sections[..stories.size].map(section => parse_part(section))
+  parts = sections[..stories.size].map(section => timeline.parse_part(section))
   for at, story in stories {
-    expect parts[at].lines == story.lines
+    expect parts[at].lines.map(line => line.text) == story.lines
     expect parts[at].heading == "{night.jobs[at].name}: {story.ending.label}"
   }
 
   expect sections.last() == "Night 1: {finished} of {stories.size} jobs finished.\n"
   expect result.stderr == "" and result.exit_code == if finished == stories.size { 0 } else { 1 }
   expect_files(files)
-  parts
+
+  seen = Logbook.all().map(entry => {
+    Sighting { minute: (entry.time - began).seconds() / 60, job: entry.job, step: entry.step }
+  })
+
+  timeline.check_commands(night, parts, seen)
+  timeline.check_delays(night, parts)
 }
 
-test "the files and the log's skips and restarts match a model" (seed: u64) with scenarios {
+test "a night matches the model, and its log explains every wait" (seed: u64) with scenarios {
   night = drawn.night(seed)
-  with_night(night, () => { _ = run_and_compare(night) })
+  with_night(night, () => run_and_check(night))
+}
+
+test "so it does in any order of its tasks" (seed: u64) with scenarios {
+  night = drawn.night(seed)
+  with_night(night, () => {
+    sim.set_max_delay(10ms)  // So the delays of a whole night add up to less than a minute.
+    simulate(only: [], () => run_and_check(night))
+  })
 }
 
 // Whether a step has ended well twice, with different codes.
