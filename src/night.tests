@@ -1,6 +1,7 @@
 // These tests run the real main on drawn nights, and read the whole log.
 import sim
-import server/scenarios { read_file, run_command, write_file }
+import unix
+import server/scenarios { power_loss, read_file, run_command, start_command, wait, write_file }
 import ./drawn { DrawnNight }
 import ./fake_shell { Logbook }
 import ./log_model { Files, Story }
@@ -25,10 +26,13 @@ fn with_night(night: DrawnNight, scene: fn()) {
   })
 }
 
-fn expect_files(expected: Files) {
+fn saved_files() -> Files {
+  var files = Files()
   for file in drawn.permanent_files {
-    expect read_file("data/{file}") == expected.get(file).map(records => records.join("\n") + "\n")
+    if read_file("data/{file}") is some(text) { files[file] = text.lines().map(line => Text(line)) }
   }
+
+  files
 }
 
 // Runs the night, and checks its files, its log and the times of its commands.
@@ -49,7 +53,7 @@ fn run_and_check(night: DrawnNight) {
 
   expect sections.last() == "Night 1: {finished} of {stories.size} jobs finished.\n"
   expect result.stderr == "" and result.exit_code == if finished == stories.size { 0 } else { 1 }
-  expect_files(files)
+  expect saved_files() == files
 
   seen = Logbook.all().map(entry => {
     Sighting { minute: (entry.time - began).seconds() / 60, job: entry.job, step: entry.step }
@@ -64,11 +68,52 @@ test "a night matches the model, and its log explains every wait" (seed: u64) wi
   with_night(night, () => run_and_check(night))
 }
 
-test "so it does in any order of its tasks" (seed: u64) with scenarios {
+test "a night matches the model in any order of its tasks" (seed: u64) with scenarios {
   night = drawn.night(seed)
   with_night(night, () => {
     sim.set_max_delay(10ms)  // So the delays of a whole night add up to less than a minute.
     simulate(only: [], () => run_and_check(night))
+  })
+}
+
+// After a run that was cut short, the files have to be those of the jobs that count as finished,
+// and running the night again has to give the files of one that went smoothly.
+fn check_recovery(night: DrawnNight) {
+  write_file("no_jobs", "")
+  expect run_command("no_jobs data").exit_code == 0
+  recovered = saved_files()
+
+  log = run_command("deck data --initiators {night.initiators}").stdout
+  power_loss()
+  expect saved_files() == log_model.outcome(night, first_files()).0
+
+  finished = night.jobs.filter(job => log.contains("{job.name}: finished earlier"))
+  expect recovered == log_model.outcome(DrawnNight { ..night, jobs: finished }, first_files()).0
+}
+
+test "a night that's stopped at any minute adds no record twice" (seed: u64, minute: u8)
+    with scenarios {
+  night = drawn.night(seed)
+  with_night(night, () => {
+    process = start_command("deck data --initiators {night.initiators}")
+    wait(1m * (Int(minute) % 12) + 30s)
+    process.signal(each(unix.SignalKind.kill, :term))
+    expect process.wait_for_exit(1m) is not none
+    check_recovery(night)
+  })
+}
+
+// A command that's killed alone is a failure that the drawn codes don't have, so it changes which
+// attempt is kept. main.tests tries that, and disk failures, on a deck whose files don't show it.
+test "a crash or a power cut as it writes adds no record twice" (seed: u64) with scenarios {
+  night = drawn.night(seed)
+  with_night(night, () => {
+    _ = simulate(
+      only: [:crash, :power_loss],
+      except: [:process_crash],
+      () => run_command("deck data --initiators {night.initiators}"),
+    )
+    check_recovery(night)
   })
 }
 
