@@ -1,6 +1,7 @@
 // These tests run the real main on a simulated machine.
 import server/scenarios {
-  CommandResult, power_loss, read_file, run_command, start_command, wait, write_file,
+  CommandResult, power_loss, read_file, run_command, set_disk_fault, start_command, wait,
+  write_file,
 }
 import ./fake_shell
 import ./model
@@ -143,6 +144,31 @@ test "a failed job goes back for its temporary files, and adds its records once"
     expect log.contains(restart) and log.count("OPEN starts") == 1
     expect read_file("data/LEDGER") == "old\nopen\ncopied\nann\nbob\nposted\n"
     expect read_file("data/CARDS") is none
+  })
+}
+
+test "a repeated step finds nothing that it left behind when it failed" with scenarios {
+  text = """
+    job A
+    step MAKE
+      creates TEMP.T
+    step POST
+      reads TEMP.T
+      extends LEDGER
+      run add SCRATCH record; copy SCRATCH LEDGER; on 1 exit 1
+    """
+
+  with_deck(text, () => {
+    expect run_night().contains("RESTART 1 of 2 is at MAKE")
+    expect read_file("data/LEDGER") == "old\nrecord\n"
+  })
+}
+
+test "a file is only temporary if its name begins with TEMP and a dot" with scenarios {
+  with_deck("job A\nstep S\ncreates TEMP TEMPLATE OLD.TEMP.X TEMP.X", () => {
+    _ = run_night()
+    expect ["TEMP", "TEMPLATE", "OLD.TEMP.X"].all(file => read_file("data/{file}") == "")
+    expect read_file("data/TEMP.X") is none
   })
 }
 
@@ -329,6 +355,27 @@ test "a signal stops the jobs and prints the log, and the next run does the rest
 
     _ = run_night()
     expect read_file("data/LEDGER") == "old\nquick\nslow\nlast\n"
+  })
+}
+
+test "a signal never leaves a job half saved, and the log says which way it went" with scenarios {
+  last_tenth = 100
+  tenths = each(0..=last_tenth)
+  with_deck("job A\nstep S\nextends LEDGER\ndeletes CARDS\nrun add LEDGER a", () => {
+    set_disk_fault(:slow(100ms), optional: true)
+    process = start_command("deck data")
+    wait(100ms * tenths + 50ms)
+    process.signal(:term)
+    exit_code = process.wait_for_exit(1m)
+    set_disk_fault(:ok, optional: true)
+    if tenths == last_tenth { expect exit_code == 0 }  // So every moment was tried.
+
+    if process.stdout().contains("A: finished") {
+      expect read_file("data/LEDGER") == "old\na\n" and read_file("data/CARDS") is none
+    } else {
+      expect read_file("data/LEDGER") == "old\n" and read_file("data/CARDS") == "ann\nbob\n"
+      expect not run_night().contains("finished earlier")
+    }
   })
 }
 

@@ -106,6 +106,7 @@ test "a night that's stopped at any minute adds no record twice" (seed: u64, min
 // A command that's killed alone is a failure that the drawn codes don't have, so it changes which
 // attempt is kept. main.tests tries that, and disk failures, on a deck whose files don't show it.
 test "a crash or a power cut as it writes adds no record twice" (seed: u64) with scenarios {
+  set_time_limit(120s)
   night = drawn.night(seed)
   with_night(night, () => {
     _ = simulate(

@@ -53,6 +53,19 @@ test "an extended file has to keep its old records" {
   })
 }
 
+test "one changed byte is found anywhere in a large extended file" {
+  size = 1_000_000
+  with_workspace("step A\nextends F", workspace => {
+    var records = List.filled(size, u8('\n'))
+    workspace.data.save("F", records)
+    workspace.prepare([])
+
+    records[each(0, size / 2, size - 1)] = 'x'
+    workspace.data.save(workspace.copy_of(0, "F"), records)
+    expect workspace.outputs([]) == [Output { file: "F", effect: :overwritten }]
+  })
+}
+
 test "a step that's undone starts again from the same records" {
   with_workspace("step A\nextends F\nstep B\nextends F", workspace => {
     data = workspace.data
