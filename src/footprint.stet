@@ -46,9 +46,7 @@ pub fn of(job: Job) -> Footprint {
   claim describes(result, job.steps)
 
   var footprint = Footprint()
-  for at, step in job.steps {
-    invariant describes(footprint, job.steps[..at])
-
+  for step in job.steps {
     add(edit footprint, step.reads, :reads)
     add(edit footprint, step.extends, :extends)
     add(edit footprint, step.creates, :changes)

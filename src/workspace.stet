@@ -68,11 +68,7 @@ pub fn Workspace.prepare(self, history: [Outcome]) {
   @data.make_folders(@step_folder(history.size), durable: false)
   files = @job.steps[history.size].files()
   prove every file in @job.steps[history.size].extends { files.has(file) }
-  for at, file in files {
-    invariant every done in files[..at] { Workspace.prepare_file(file: done) returned _ }
-
-    @prepare_file(history, file)
-  }
+  for file in files { @prepare_file(history, file) }
 }
 
 // A file that the step creates starts empty, unless it reads it too, and so does one that it
