@@ -23,8 +23,8 @@ SPEC.md is a short brief. These are the choices that its owner is likeliest to w
 ## Rules that must always hold
 1. A restart never begins at a step whose temporary inputs are gone, nor at one that leads to such
    a step.
-2. A restart goes back no further than it has to, and a job is restarted no more often than its
-   limit.
+2. A restart goes back no further than it has to (see the question above), and a job is restarted no
+   more often than its limit.
 3. Repeating a step never leaves its appended records in a file twice, even if the command is
    killed and run again.
 4. A job that changes a file never runs alongside another job using that file.

@@ -55,19 +55,57 @@ folder isn't undone or kept apart from other jobs.
   were. Later jobs that would have waited for it are held, unless both only extend the shared files.
 
 ## What's proved, and what's tested
-Proved, for every job and every history of result codes:
-- From the chosen restart step on, whatever codes the steps end with, no step that runs reads or
-  extends a temporary file as it was written before that step.
+The proofs hold for every job and every history of result codes. They take the jobs as they were
+read from the deck, and trust the disk to do what it's asked. None of them is about a crash.
+
+**Restarts.** Proved:
+- However often a job is restarted, and whatever codes its steps end with, no step is run that reads
+  or extends a temporary file as it was written before the latest restart's step.
+- A restart goes back to exactly the chosen step. A job is restarted no more often than its limit,
+  and a failed step only gives it up for lack of restarts once they're all used.
 - Each later step, up to the one that failed, is ruled out by a lost file that some step may need.
-- A restart goes back to exactly the chosen step, and is only made while the job's count of restarts
-  is below its limit.
+  That step really would run and miss the file, unless it, or a step that would change the file
+  first, has a skip that tests a step which is run again. Such a skip is taken to go either way, so
+  there **a restart can go further back than any real codes call for** (see NOTES.md).
+- A job is only saved once each step has ended with a code that it accepts, or has been skipped as
+  the codes that were kept call for.
+
+**Appended records.** Proved:
+- Before a step's command runs, its copy of each file that it extends is replaced by the version
+  that the kept steps left, or emptied if there's none. It never comes from a step that was undone.
+- If commands only add to what they're given, that version has each kept step's records once, unless
+  a later step has replaced or deleted the file, and has none from a step that was undone.
+- A job that's recorded as finished on this night isn't started. A job's turn saves it at most once,
+  from the versions that its last history left, and only after all of them are drafted and synced.
+  Saving replaces and removes whole files, so repeating it can't add to one.
+- No job starts until the run has taken the folder's lock and applied each save that it finds ready.
+
+That the pieces add up to the right bytes on the disk is only tested. So is that no record is added
+twice, and that a job is saved in full or not at all, through a kill, a power cut or a disk failure.
+
+**Sharing files.** Proved:
 - The scheduler never has two jobs running if one declares that it changes a permanent file and the
-  other declares that it uses it. That a job only runs when the scheduler says so is only tested.
+  other declares that it uses it, nor more jobs than it has initiators.
+- It keeps a job waiting for another just when an earlier job that it clashes with hasn't ended.
+  Otherwise it holds the job just when one that it depends on has ended without finishing. Otherwise
+  it starts the job, unless every initiator is busy. The job and the file that it names are a real
+  cause.
+- So a job that reads a file only starts once each earlier job that changes it has finished. And if
+  nothing is running, the first job that's left isn't told to wait.
+- A job runs its commands and uses its files only after the scheduler has started it, and before it
+  tells the scheduler that it has ended. It counts as finished there just when it has been saved.
 
-Only tested:
-- **Appended records are never in a file twice,** and a job's changes are saved in full or not at
-  all. Generated nights are compared with a model in which no step fails, and a night is simulated
-  with kills, power cuts and disk failures.
-- Reading the deck, the meaning of each comparison, holds, time limits, signals and the log's words.
+That a waiting job is woken, that the scheduler is given the `--initiators` limit and told of jobs
+that finished in an earlier run, and that no process outlives its step, are only tested.
 
-Checked on every step: a file that it extends still begins with its old records.
+**Only tested:**
+- **The final log.** Drawn nights, which use up restarts and give repeated steps other codes, are
+  compared with a model line by line. Each minute before a job starts has to have a true reason, and
+  the commands are watched to run just when the log says. The lines about time limits, signals and
+  commands that misbehave are tested on fixed decks.
+- **The files after a night,** against that model and one in which no step fails. Drawn nights are
+  also stopped, killed and cut off from power, and a fixed one meets disk failures too.
+- Reading the deck, which names are temporary, the meaning of each comparison, and removing what an
+  undone step left in its folder.
+
+**Checked on every step:** a file that it extends still begins with its old records.
