@@ -67,8 +67,8 @@ read from the deck, and trust the disk to do what it's asked. None of them is ab
   That step really would run and miss the file, unless it, or a step that would change the file
   first, has a skip that tests a step which is run again. Such a skip is taken to go either way, so
   there **a restart can go further back than any real codes call for** (see NOTES.md).
-- A job is only saved once each step has ended with a code that it accepts, or has been skipped as
-  the codes that were kept call for.
+- A job is only saved once each step is recorded with a code that it accepts, or has been skipped as
+  the recorded codes call for. That those are the commands' own codes is only tested.
 
 **Appended records.** Proved:
 - Before a step's command runs, its copy of each file that it extends is replaced by the version
@@ -90,8 +90,8 @@ twice, and that a job is saved in full or not at all, through a kill, a power cu
   Otherwise it holds the job just when one that it depends on has ended without finishing. Otherwise
   it starts the job, unless every initiator is busy. The job and the file that it names are a real
   cause.
-- So a job that reads a file only starts once each earlier job that changes it has finished. And if
-  nothing is running, the first job that's left isn't told to wait.
+- So a job that reads a permanent file only starts once each earlier job that changes it has
+  finished. And if nothing is running, the first job that's left isn't told to wait.
 - A job runs its commands and uses its files only after the scheduler has started it, and before it
   tells the scheduler that it has ended. It counts as finished there just when it has been saved.
 
