@@ -1,10 +1,13 @@
 // Stands in for /bin/sh on the simulated machine. A line has commands with `;` between them:
 //
 //     add FILE RECORD    copy FROM TO    clear FILE    say WORD    sleep SECONDS    exit CODE
+//     mkdir FOLDER       chmod MODE FILE
 //
 // `on N` in front of a command keeps it to the job's Nth attempt. `copy` adds to the end of TO.
 // `$ATTEMPT` is the only variable. `sign JOB STEP` writes in the logbook, which a test can read.
+import file_details
 import io
+import system
 import tasks
 
 pub data Entry { time: MonotonicTime, job: Text, step: Text }
@@ -33,6 +36,8 @@ fn run_command(words: [Str]) -> u8? {
     ["add", file, record] => add(file, "{record}\n")
     ["copy", from, to] => add(to, io.read_text("./{from}"))
     ["clear", file] => io.save("./{file}", "", durable: false)
+    ["mkdir", folder] => io.make_folders(system.any_path(folder), durable: false)
+    ["chmod", mode, file] => file_details.chmod(system.any_path(file), octal(mode))
     ["say", word] => Console.print(word)
     ["sign", job, step] => Logbook.sign(Entry { time: Clock.monotonic(), job, step })
     ["sleep", seconds] => _ = tasks.sleep(1s * number(seconds))
@@ -46,5 +51,7 @@ fn run_command(words: [Str]) -> u8? {
 fn attempt() -> Text { "{Env.get("ATTEMPT") else ""}" }
 
 fn number(word: Str) -> Int { word.to_int() else panic("expected a number") }
+
+fn octal(word: Str) -> Int { word.parse_digits(8) else panic("expected a mode") }
 
 fn add(file: Str, records: Str) { io.open_to_write("./{file}", durable: false).add(records) }

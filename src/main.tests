@@ -164,6 +164,22 @@ test "a repeated step finds nothing that it left behind when it failed" with sce
   })
 }
 
+test "a read-only folder that a step leaves behind stops no job and no night" with scenarios {
+  text = """
+    job UNPACK
+    step S
+      extends LEDGER
+      run mkdir KIT/DOCS; chmod 555 KIT; add LEDGER unpacked
+    """
+
+  with_deck(text, () => {
+    first = run_command("deck data")
+    expect run_command("deck data --night 2").stderr == ""
+    expect first.stdout.contains("KIT is thrown away")
+    expect read_file("data/LEDGER") == "old\nunpacked\nunpacked\n"
+  })
+}
+
 test "a file is only temporary if its name begins with TEMP and a dot" with scenarios {
   with_deck("job A\nstep S\ncreates TEMP TEMPLATE OLD.TEMP.X TEMP.X", () => {
     _ = run_night()
