@@ -1,6 +1,7 @@
 // These tests run the real main on a simulated machine.
+import unix
 import server/scenarios {
-  CommandResult, power_loss, read_file, run_command, set_disk_fault, start_command, wait,
+  CommandResult, main_host, power_loss, read_file, run_command, set_disk_fault, start_command, wait,
   write_file,
 }
 import ./fake_shell
@@ -177,6 +178,34 @@ test "a read-only folder that a step leaves behind stops no job and no night" wi
     expect run_command("deck data --night 2").stderr == ""
     expect first.stdout.contains("KIT is thrown away")
     expect read_file("data/LEDGER") == "old\nunpacked\nunpacked\n"
+  })
+}
+
+test "however a step locks its folders, the night goes on and leaves no work files" with scenarios {
+  lock = "chmod {each("555", "333", "666", "000")} {each(".", "KIT", "KIT/DOCS")}"
+  text = """
+    job A
+    step MAKE
+      creates TEMP.T
+      run mkdir KIT/DOCS/OLD; {lock}
+    step POST
+      reads TEMP.T
+      extends LEDGER
+      run add LEDGER a; mkdir KIT/DOCS/OLD; {lock}; sleep 60; on 1 exit 1
+    """
+
+  with_deck(text, () => {
+    if each<unix.SignalKind?>(none, :term, :kill) is some(signal) {
+      process = start_command("deck data")
+      wait(30s)
+      process.signal(signal)
+      expect process.wait_for_exit(10s) is not none
+      expect not process.stdout().contains("weren't removed")
+    }
+
+    expect run_night().contains("RESTART 1 of 2 is at MAKE")
+    expect read_file("data/LEDGER") == "old\na\n"
+    expect not main_host().edit_disk(disk => disk.is_folder("data/.restart/work/A"))
   })
 }
 
