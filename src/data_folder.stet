@@ -7,7 +7,7 @@
 import io
 import ./history { Outcome, current_version }
 import ./jobs { Job, is_temporary }
-import ./workspace { Workspace, work_folder }
+import ./workspace { Workspace, discard, work_folder }
 
 const ready_folder = ".restart/ready"
 const finished_folder = ".restart/finished"
@@ -32,7 +32,7 @@ pub fn recover(data: io.Folder) {
     apply(data, name)
   }
 
-  data.remove_tree(work_folder, durable: false)
+  discard(data, work_folder)
 }
 
 fn draft_name(night: Night, job: Job) -> Text { "{night}.{job.name}" }

@@ -1,11 +1,14 @@
 // A job's private files. Each step runs in a folder of its own, on copies of the files that it
 // declares, and what it writes stays there. So undoing a step is just removing its folder.
+import file_details
 import io
 import ./history { Outcome, current_version }
 import ./jobs { Job, is_temporary }
 
 // Where the workspaces are, inside the data folder.
 pub const work_folder = ".restart/work"
+
+const owner_only = 0o700  // All of a folder's rights for its owner, and none for anyone else.
 
 pub data Workspace { data: read io.Folder, job: read Job }
 
@@ -101,8 +104,10 @@ fn Workspace.prepare_file(self, history: [Outcome], file: Text) {
   }
 }
 
-// Looks at what the next step has written, once its command has ended.
+// Looks at what the next step has written, once its command has ended. The command may have locked
+// its own folder, so that's unlocked first.
 pub fn Workspace.outputs(self, history: [Outcome]) -> List<Output> {
+  _ = unlock(@data, @step_folder(history.size))
   step = @job.steps[history.size]
   step.files()
     .filter(file => step.writes(file))
@@ -147,9 +152,7 @@ fn count_records(file: io.File, from: Size) -> Int {
 pub fn Workspace.tidy(self, at: Size) -> List<Text> {
   step = @job.steps[at]
   extras = @data.list_names(@step_folder(at)).filter(name => not step.writes(name))
-  for name in extras {
-    @data.remove_tree("{@step_folder(at)}/{name}", durable: false)
-  }
+  for name in extras { discard(@data, "{@step_folder(at)}/{name}") }
 
   extras.filter(name => not step.files().has(name))
 }
@@ -169,6 +172,26 @@ pub fn Workspace.lose_temporary_files(self, history: [Outcome]) -> List<Text> {
   lost
 }
 
-pub fn Workspace.undo(self, step: Size) { @data.remove_tree(@step_folder(step), durable: false) }
+pub fn Workspace.undo(self, step: Size) { discard(@data, @step_folder(step)) }
 
-pub fn Workspace.clear(self) { @data.remove_tree(@job_folder(), durable: false) }
+pub fn Workspace.clear(self) { discard(@data, @job_folder()) }
+
+// Removes whatever a command has left at this path, even if it has locked folders there, as
+// unpacking an archive can.
+pub fn discard(data: io.Folder, path: Str) {
+  data.remove_tree(path, durable: false) catch io.Error { reason: :denied, .. } {
+    if unlock(data, path) { _ = data.walk(path, below => unlock(data, "{path}/{below}")) }
+    data.remove_tree(path, durable: false)
+  }
+}
+
+// Gives the owner all rights to a folder. Returns false if there's no folder at that path.
+fn unlock(data: io.Folder, path: Str) -> Bool {
+  found = file_details.metadata_in(data, path) else return false
+  if found.kind != :folder { return false }
+  if found.mode & owner_only != owner_only {
+    file_details.set_metadata(data, path, mode: owner_only)
+  }
+
+  true
+}
