@@ -80,3 +80,18 @@ expect_file LEDGER 'ann 800\nbob 700\ncal 760\n'
 expect_exit 0 killed
 expect_file LEDGER 'ann 800\nbob 700\ncal 760\ndee 1\n'
 ls -l data/LEDGER | grep -q '^-rw-------'
+
+# One job links a program and makes a secret key, and the next job runs the program.
+umask 022
+cat > linked <<'END'
+job LINK
+  step S
+    creates PROGRAM KEY
+    run echo 'echo hello' > PROGRAM; chmod +x PROGRAM; chmod 600 KEY; echo secret > KEY
+job GO
+  step S
+    reads PROGRAM
+    run ./PROGRAM
+END
+expect_exit 0 linked
+ls -l data/KEY | grep -q '^-rw-------'
