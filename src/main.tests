@@ -1,4 +1,6 @@
 // These tests run the real main on a simulated machine.
+import file_details
+import system
 import unix
 import server/scenarios {
   CommandResult, main_host, power_loss, read_file, run_command, set_disk_fault, start_command, wait,
@@ -206,6 +208,61 @@ test "however a step locks its folders, the night goes on and leaves no work fil
     expect run_night().contains("RESTART 1 of 2 is at MAKE")
     expect read_file("data/LEDGER") == "old\na\n"
     expect not main_host().edit_disk(disk => disk.is_folder("data/.restart/work/A"))
+  })
+}
+
+fn set_mode(path: Str, mode: Int) {
+  main_host().run_function(() => {
+    file_details.chmod(system.any_path(path), mode) catch e { panic("{e}") }
+  })
+}
+
+fn mode_of(path: Str) -> Int? {
+  main_host().run_function(() => {
+    found = file_details.metadata(system.any_path(path), false) catch e { panic("{e}") }
+    found?.mode
+  })
+}
+
+test "a new file has the permissions that its step left, and an old one keeps its own"
+    with scenarios {
+  old_mode = each<Int?>(none, 0o600, 0o664, 0o755)
+  left = each(0o600, 0o640, 0o644, 0o700, 0o755)
+  first = "step S\n{each("creates", "extends")} F\nrun chmod {left.to_radix(8, 3)} F"
+  with_deck("job A\n{first}\nstep T\n{each("reads", "extends")} F", () => {
+    if old_mode is some(mode) {
+      write_file("data/F", "old\n")
+      set_mode("data/F", mode)
+    }
+
+    _ = run_night()
+    expect mode_of("data/F") == (old_mode else left)
+  })
+}
+
+// Whether anyone but its owner could get from the data folder to this file, and read it.
+fn is_exposed(path: Str) -> Bool {
+  names = path.split('/').list()
+  for depth in 1..=names.size {
+    mode = mode_of(names[..depth].join("/")) else panic("the file has gone")
+    rights = if depth == names.size { 0o044 } else { 0o011 }
+    if mode & rights == 0 { return false }
+  }
+
+  true
+}
+
+test "a private file's records stay private while a job works on them" with scenarios {
+  uses = each("creates LEDGER", "extends LEDGER", "reads LEDGER\ncreates LEDGER")
+  with_deck("job A\nstep S\n{uses}\nrun add LEDGER secret; sleep 60", () => {
+    set_mode("data/LEDGER", 0o600)
+    process = start_command("deck data")
+    wait(30s)
+    paths = main_host().edit_disk(disk => disk.files.keys())
+    copies = paths.filter(path => read_file(path)?.ends_with("secret\n") == true)
+    expect not copies.is_empty() and is_exposed("data/CARDS")
+    expect not copies.any(path => is_exposed(path))
+    expect process.wait_for_exit(1m) == 0
   })
 }
 
