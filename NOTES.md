@@ -13,6 +13,9 @@ SPEC.md is a short brief. These are the choices that its owner is likeliest to w
   remakes a lost file and the step that reads it, when both say `skip if CHECK = 4`. It's always
   safe, and the log names the step that "might run" or "isn't sure to run". An exact answer would
   have to search the mixes of codes, whose number can double with each step.
+- **May a step change an existing file's permissions?** No: the file keeps its own, so that a private
+  one stays private however a command rewrites its copy. But a `chmod` is then dropped without a
+  word. A new file gets those that its step left, less the umask.
 - **Which result codes are failures?** All but 0, unless the step says that it accepts more.
 - **What's left of a job that's given up?** Nothing, so that submitting it again can't add its
   records twice. A real mainframe would keep what its good steps wrote.
@@ -44,6 +47,7 @@ SPEC.md is a short brief. These are the choices that its owner is likeliest to w
 - A step that both reads and creates a file gets its old records, and may rewrite them.
 - Changes to a file that a step only reads are dropped. So are files that it doesn't declare, which
   the log names.
+- Only the user who runs a night can look into its steps' folders.
 - A restart also takes back the deletions of the steps that it repeats.
 - A job holds all of its files from start to end, even those of steps that turn out to be skipped.
 - A job that follows a held job is held by the same rule as if that one had been given up.

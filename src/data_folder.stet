@@ -4,6 +4,7 @@
 // folder `remove` that names the files to delete. Renaming the draft into `ready` is the moment
 // that the job counts as finished. Its changes are then applied, by this run or the next, and the
 // emptied draft moves to `finished`, where it keeps the job from being run twice in one night.
+import file_details
 import io
 import ./history { Outcome, current_version }
 import ./jobs { Job, is_temporary }
@@ -11,6 +12,9 @@ import ./workspace { Workspace, discard, work_folder }
 
 const ready_folder = ".restart/ready"
 const finished_folder = ".restart/finished"
+
+const permission_bits = 0o777
+const owner_reads = 0o400  // A draft has to be opened to be synced.
 
 pub type Night = Int where it >= 1
 
@@ -94,9 +98,10 @@ fn draft_file(workspace: Workspace, history: [Outcome], file: Text) {
     :written_by(step) => {
       check_replaceable(data, file)
 
-      // Staging a copy gives the new version the old one's permissions.
+      // Staging gives the new version the old one's permissions. `mode` is for a file that's new.
       source = data.open(workspace.copy_of(step, file))
-      data.stage_with(file, at: "{folder}/put/{file}", durable: false, add => {
+      mode = (file_details.metadata_of(source).mode & permission_bits) | owner_reads
+      data.stage_with(file, at: "{folder}/put/{file}", mode: mode, durable: false, add => {
         source.read_with(chunk => add(chunk))
       })
     }

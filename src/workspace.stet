@@ -59,7 +59,7 @@ spec fn Workspace.is_absent(self, history: [Outcome], file: Text) -> Bool {
   }
 }
 
-// Sets up the next step's folder.
+// Sets up the next step's folder. It's private, since any of its files may be.
 pub fn Workspace.prepare(self, history: [Outcome]) {
   require history.size < @job.steps.size
   claim never uses files except [io.Folder.make_folders, Workspace.prepare_file]
@@ -68,7 +68,9 @@ pub fn Workspace.prepare(self, history: [Outcome]) {
     every file in @job.steps[history.size].extends { Workspace.prepare_file(file: file) returned _ }
   }
 
-  @data.make_folders(@step_folder(history.size), durable: false)
+  // Only the step's own folder is private, so that several users can share a data folder.
+  @data.make_folders(@job_folder(), durable: false)
+  @data.make_folders(@step_folder(history.size), mode: owner_only, durable: false)
   files = @job.steps[history.size].files()
   prove every file in @job.steps[history.size].extends { files.has(file) }
   for file in files { @prepare_file(history, file) }
