@@ -429,6 +429,29 @@ test "a step that runs out of time fails, and is restarted" with scenarios {
   })
 }
 
+test "a time limit holds while another job's scratch files are slow to remove" with scenarios {
+  text = """
+    job LITTER
+    step S
+      run add SCRATCH x; sleep 20
+    job LATE
+    restarts 0
+    step S
+      time 1m
+      run sleep 90
+    """
+
+  with_deck(text, () => {
+    process = start_command("deck data")
+    wait(10s)
+    set_disk_fault(:stalled("data/.restart/work/LITTER/0"))
+    wait(5m)
+    set_disk_fault(:ok)
+    expect process.wait_for_exit(1m) == 1
+    expect process.stdout().contains("0:01:00.0  S FAILS: it ran past its time limit of 60s")
+  })
+}
+
 test "a signal stops the jobs and prints the log, and the next run does the rest" with scenarios {
   text = """
     job QUICK
