@@ -4,6 +4,7 @@ import io
 import sockets
 import system
 import unix
+import ./background { in_background }
 import ./board { Initiators }
 import ./data_folder { Night }
 import ./deck
@@ -25,6 +26,9 @@ data Options {
 }
 
 Options is cli.Cli { deck as "DECK", data as "DATA" }
+
+// Once jobs are running, removing one's files never holds up the others.
+claim before io.Folder.remove_tree(_, _, _) inside in_background, data_folder.recover { true }
 
 fn report_error(exit_code: u8, message: Str) -> u8 {
   io.report(exit_code, "restart: {system.unquoted_line(message)}")

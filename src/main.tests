@@ -452,6 +452,42 @@ test "a time limit holds while another job's scratch files are slow to remove" w
   })
 }
 
+fn is_used_by_late(path: Str) -> Bool { "data/.restart/work/LATE/0".starts_with(path) }
+
+// BUSY's commands take 20 s each, so its files hang before each kind of work on them.
+test "wherever and whenever one job's files hang, another job keeps its time" with scenarios {
+  text = """
+    job BUSY
+    step MAKE
+      creates TEMP.T REPORT
+      run mkdir SCRATCH; sleep 20
+    step IDLE
+    step POST
+      reads TEMP.T CARDS
+      extends LEDGER
+      run mkdir SCRATCH; sleep 20; on 1 exit 1
+    job LATE
+    restarts 0
+    step S
+      time 2m
+      run sleep 150
+    """
+
+  with_deck(text, () => {
+    process = start_command("deck data")
+    wait(each(10s, 30s, 50s, 70s))
+    paths = main_host().edit_disk(disk => disk.files.keys() + disk.folders.keys())
+    place = each(paths.filter(path => path.starts_with("data/") and not is_used_by_late(path)))
+    set_disk_fault(:stalled(place), optional: true)
+    wait(5m)
+    set_disk_fault(:ok, optional: true)
+    expect process.wait_for_exit(2m) == 1
+
+    log = process.stdout()
+    expect log.contains("BUSY: finished") and log.contains("0:02:00.0  S FAILS: it ran past")
+  })
+}
+
 test "a signal stops the jobs and prints the log, and the next run does the rest" with scenarios {
   text = """
     job QUICK
