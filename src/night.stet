@@ -1,6 +1,8 @@
 // Runs a deck's jobs, each in a task of its own, and writes the final log.
+import cores
 import io
 import tasks
+import ./background { in_background }
 import ./board { Board, Initiators }
 import ./data_folder { Night }
 import ./footprint { Clash }
@@ -145,12 +147,13 @@ fn run_job(shift: Shift, job: Job, edit log: JobLog) -> Ending {
   log.note("the job starts")
   problem: Text? = {
     history = runner.run_steps(workspace, shift.data_path, edit log)
-    data_folder.draft(workspace, history)
+    in_background(() => data_folder.draft(workspace, history))
     none
   } catch e {
     match e {
       GivenUp(given_up) => given_up.reason
       io.Error(error) => "{error}"
+      cores.Interrupted(_) => "the run was stopped"
     }
   }
 
@@ -169,12 +172,19 @@ fn run_job(shift: Shift, job: Job, edit log: JobLog) -> Ending {
     log.detail("its permanent files are as they were before it started")
   }
 
-  as_cleanup(() => workspace.clear()) catch e { log.detail("its work files weren't removed: {e}") }
+  as_cleanup(() => in_background(() => workspace.clear())) catch e {
+    log.detail("its work files weren't removed: {e}")
+  }
+
   ending
 }
 
 fn save_changes(workspace: Workspace, night: Night, edit log: JobLog) {
-  tasks.uncanceled(forever, () => data_folder.commit(workspace, night)) catch e {
+  tasks.uncanceled(forever, () => {
+    in_background(() => data_folder.commit(workspace, night)) catch cores.Interrupted(_) {
+      panic("nothing interrupts a save")
+    }
+  }) catch e {
     log.note("saving the job's changes fails, which stops the whole run: {e}")
     log.detail("the next run will either save them all or run this job again")
     fail e

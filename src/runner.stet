@@ -1,5 +1,6 @@
 // Runs one job's steps, restarts it when one fails, and explains all that in its log.
 import tasks
+import ./background { in_background }
 import ./history { Outcome, is_skipped, obeys_skips, skip_reason }
 import ./job_log { JobLog }
 import ./jobs { Code, Condition, Job, is_temporary }
@@ -97,7 +98,7 @@ fn run_step(
   step = workspace.job.steps[at]
 
   // A restart wouldn't help, since no step that ran has made the file.
-  workspace.prepare(progress.history) catch MissingInput(missing) {
+  in_background(() => workspace.prepare(progress.history)) catch MissingInput(missing) {
     fail GivenUp { reason: "{step.name} reads {missing.file}, which doesn't exist" }
   }
 
@@ -106,7 +107,7 @@ fn run_step(
 
   // A command that was stopped from outside hasn't failed, so it mustn't be restarted.
   if tasks.is_canceled() { fail GivenUp { reason: "the run was stopped" } }
-  progress.outputs.push(workspace.outputs(progress.history))
+  progress.outputs.push(in_background(() => workspace.outputs(progress.history)))
   judge(exit, step.highest_accepted, progress.outputs[at])
 }
 
@@ -132,7 +133,7 @@ fn go_back(workspace: Workspace, edit progress: Progress, edit log: JobLog) {
     }
   }
 
-  for file in workspace.lose_temporary_files(progress.history) {
+  for file in in_background(() => workspace.lose_temporary_files(progress.history)) {
     log.detail("the temporary file {file} is lost")
   }
 
@@ -144,7 +145,7 @@ fn go_back(workspace: Workspace, edit progress: Progress, edit log: JobLog) {
 
   for at in reverse plan.start..progress.outputs.size {
     if progress.history.get(at) is some(:skipped) { continue }
-    workspace.undo(at)
+    in_background(() => workspace.undo(at))
     step = job.steps[at]
     log.detail("undo {step.name}")
     for output in progress.outputs[at] { log.detail("  take back {describe(output)}") }
@@ -240,7 +241,9 @@ fn judge(exit: shell.Exit, highest_accepted: Code, outputs: [Output]) -> Verdict
 fn report_files(workspace: Workspace, at: Size, outputs: [Output], edit log: JobLog) {
   for output in outputs { log.detail("made {describe(output)}") }
   for file in workspace.job.steps[at].deletes { log.detail("deleted {file}") }
-  for name in workspace.tidy(at) { log.detail("{name} is thrown away, since it isn't declared") }
+  for name in in_background(() => workspace.tidy(at)) {
+    log.detail("{name} is thrown away, since it isn't declared")
+  }
 }
 
 fn describe(output: Output) -> Text {
