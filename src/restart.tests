@@ -70,6 +70,11 @@ test "it doesn't count on the code of a step that will be run again" {
   expect restart_step(maker, one_done) == "A"
 }
 
+test "a skip that tests a step which is sure to be skipped can't go either way" {
+  steps = "C, skip if A = 0; D, skip if C > 0, creates TEMP.T; E, reads TEMP.T"
+  expect restart_step("step A, creates TEMP.T; B; {steps}", one_done) == "B"
+}
+
 // This is an open question in NOTES.md. No mix of codes would miss a file after a restart at B.
 test "it doesn't work out that skips on a repeated step's code cancel out" {
   steps = each(
