@@ -176,11 +176,12 @@ fn choose_restart(job: DrawnJob, kept: [Run], edit lines: List<Text>) -> Int {
 // Plays on from these runs with the worst luck: a step that may be skipped does need its inputs,
 // but doesn't replace a lost file.
 fn objection(job: DrawnJob, kept: [Run]) -> List<Text>? {
-  var lost = temporary_files(job, kept)
+  var lost = temporary_files(job, kept), may_run = List<Int>()
   for at in kept.size..job.steps.size {
     step = job.steps[at]
     if step.skips.any(skip => is_met(skip, kept)) { continue }
-    may_be_skipped = step.skips.any(skip => skip.step >= kept.size)
+    may_be_skipped = step.skips.any(skip => may_run.has(skip.step))
+    may_run.push(at)
     for file in step.reads + step.extends {
       (_, writer) = lost.first_where(((name, _)) => name == file) else continue
       who = if at == kept.size { "it" } else { "the later step {step.name}" }

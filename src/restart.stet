@@ -153,7 +153,7 @@ pub proof fn no_step_is_left_with_a_lost_file(
 // The other harm is to go back for nothing. Take a step that was passed over, and any way that the
 // job could have gone on from it. The obstacle's reader would have run, and been left with the lost
 // file. That leaves out an obstacle whose reader, or a step that would change its file first, tests
-// the code of a step that's run again. Skips on any other steps make no difference.
+// the code of a step that may be run again. Skips on any other steps make no difference.
 pub proof fn a_later_restart_would_miss_a_file(
   job: Job,
   history: [Outcome],
@@ -166,7 +166,10 @@ pub proof fn a_later_restart_would_miss_a_file(
   require rerun[..found.start] == history[..found.start]
   require every at in found.start..=found.reader {
     if at == found.reader or job.steps[at].changes(found.file) {
-      every condition in job.steps[at].skip_if { condition.step < found.start }
+      every condition in job.steps[at].skip_if {
+        condition.step < found.start
+          or (condition.step < at and is_skipped(job.steps[condition.step], history[..found.start]))
+      }
     }
   }
 

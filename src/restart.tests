@@ -159,9 +159,12 @@ fn may_miss_a_file(job: Job, ones: [Bool], start: Int) -> Bool {
   mixes(ones, at => at >= start).any(mix => misses_a_file(job, skips_for(job, mix), start))
 }
 
-// Whether the step's skip depends on one that a restart at `start` would run again.
-fn has_open_skip(step: Step, start: Int) -> Bool {
-  step.skip_if.any(condition => condition.step >= start)
+// Whether the step's skip depends on one that a restart at `start` could run again.
+fn has_open_skip(job: Job, ones: [Bool], step: Step, start: Int) -> Bool {
+  futures = mixes(ones, at => at >= start).map(mix => skips_for(job, mix))
+  step.skip_if.any(condition => {
+    condition.step >= start and futures.any(skips => not skips[condition.step])
+  })
 }
 
 fn sketched_failure(sketches: [Sketch], failed: Pick) -> (Job, List<Bool>, List<Outcome>) {
@@ -193,8 +196,8 @@ test "matches a model that tries every future" (sketches: [Sketch; 6], failed: P
       step => (step.creates + step.extends + step.deletes).has(obstacle.file)
     )
     expect may_miss_a_file(job, ones, later)
-      or has_open_skip(job.steps[obstacle.reader], later)
-      or replacers.any(step => has_open_skip(step, later))
+      or has_open_skip(job, ones, job.steps[obstacle.reader], later)
+      or replacers.any(step => has_open_skip(job, ones, step, later))
   }
 }
 
@@ -204,7 +207,7 @@ test "it's exactly the latest step that's safe whichever way each open skip goes
 ) {
   (job, ones, history) = sketched_failure(sketches, failed)
   is_safe_from = List.filled_by(failed + 1, start => {
-    futures = mixes(skips_for(job, ones), at => has_open_skip(job.steps[at], start))
+    futures = mixes(skips_for(job, ones), at => has_open_skip(job, ones, job.steps[at], start))
     not futures.any(skips => misses_a_file(job, skips, start))
   })
 
