@@ -5,7 +5,7 @@
 import ./history {
   Outcome, current_version, is_met, is_skipped, is_written_by, obeys_skips, skip_reason,
 }
-import ./jobs { Job, Step, is_temporary }
+import ./jobs { Condition, Job, Step, is_temporary }
 
 // Why a restart can't begin at the step `start`: `reader` may need a file that's gone, which
 // `writer` wrote before `start`.
@@ -29,12 +29,18 @@ spec fn is_lost(job: Job, kept: [Outcome], reader: Int, file: Text, writer: Int)
   is_temporary(file)
     and is_written_by(job, kept, writer, file)
     and every between in kept.size..reader {
-      not (job.steps[between].changes(file) and cannot_be_skipped(job.steps[between], kept))
+      not (job.steps[between].changes(file) and cannot_be_skipped(job, job.steps[between], kept))
     }
 }
 
-spec fn cannot_be_skipped(step: Step, kept: [Outcome]) -> Bool {
-  every condition in step.skip_if { condition.step < kept.size and not is_met(condition, kept) }
+spec fn cannot_be_skipped(job: Job, step: Step, kept: [Outcome]) -> Bool {
+  every condition in step.skip_if {
+    if condition.step < kept.size {
+      not is_met(condition, kept)
+    } else {
+      condition.step < job.steps.size and is_skipped(job.steps[condition.step], kept)
+    }
+  }
 }
 
 pub spec fn is_safe(job: Job, kept: [Outcome]) -> Bool {
@@ -94,15 +100,24 @@ fn lost_writer(job: Job, kept: [Outcome], reader: Size, file: Text) -> Size? {
   :written_by(writer) = current_version(job, kept, file) else return none
   for between in kept.size..reader {
     step = job.steps[between]
-    if step.changes(file) and is_sure_to_run(step, kept) { return none }
+    if step.changes(file) and is_sure_to_run(job, step, kept) { return none }
   }
 
   writer
 }
 
-// A step that's run again may end with another code, so a test of it could go either way.
-fn is_sure_to_run(step: Step, kept: [Outcome]) -> Bool {
-  step.skip_if.all(condition => condition.step < kept.size) and skip_reason(step, kept) is none
+fn is_sure_to_run(job: Job, step: Step, kept: [Outcome]) -> Bool {
+  claim result == cannot_be_skipped(job, step, kept)
+
+  step.skip_if.all(condition => is_settled(job, condition, kept))
+    and skip_reason(step, kept) is none
+}
+
+// A step that's run again may end with another code, so a test of it could go either way. But one
+// that the kept codes skip isn't run again, and a test of it is false.
+pub fn is_settled(job: Job, condition: Condition, kept: [Outcome]) -> Bool {
+  condition.step < kept.size
+    or (job.steps.get(condition.step) is some(tested) and skip_reason(tested, kept) is not none)
 }
 
 // Whether the next step would read or extend a temporary file as it was before the step `start`.

@@ -138,7 +138,7 @@ fn go_back(workspace: Workspace, edit progress: Progress, edit log: JobLog) {
   }
 
   plan = restart.plan(job, progress.history)
-  for obstacle in plan.obstacles { explain_obstacle(job, obstacle, edit log) }
+  for obstacle in plan.obstacles { explain_obstacle(job, progress.history, obstacle, edit log) }
   progress.restarts += 1
   choice = "{job.steps[plan.start].name}, the latest step from which no lost file is needed"
   log.note("RESTART {progress.restarts} of {job.max_restarts} is at {choice}")
@@ -161,13 +161,14 @@ fn go_back(workspace: Workspace, edit progress: Progress, edit log: JobLog) {
   progress.restarted_at = proof_only(plan.start)
 }
 
-fn explain_obstacle(job: Job, obstacle: Obstacle, edit log: JobLog) {
+fn explain_obstacle(job: Job, history: [Outcome], obstacle: Obstacle, edit log: JobLog) {
   reader = job.steps[obstacle.reader]
   who = if obstacle.reader == obstacle.start { "it" } else { "the later step {reader.name}" }
-  needs = if reader.skip_if.any(condition => condition.step >= obstacle.start) {
-    "might run, and needs"
-  } else {
+  kept = history[..obstacle.start]
+  needs = if reader.skip_if.all(condition => restart.is_settled(job, condition, kept)) {
     "needs"
+  } else {
+    "might run, and needs"
   }
 
   file = "{obstacle.file} from {job.steps[obstacle.writer].name}"
