@@ -266,6 +266,16 @@ test "a private file's records stay private while a job works on them" with scen
   })
 }
 
+test "the log says when an addition runs on from a last record with no newline" with scenarios {
+  with_deck("job A\nstep S\nextends LEDGER\nrun add LEDGER bob; add LEDGER cal", () => {
+    write_file("data/LEDGER", "ann")
+    expect run_night().contains(
+      "made an addition of 1 record to LEDGER, and a CHANGE to its last one, which had no newline"
+    )
+    expect read_file("data/LEDGER") == "annbob\ncal\n"
+  })
+}
+
 test "a file is only temporary if its name begins with TEMP and a dot" with scenarios {
   with_deck("job A\nstep S\ncreates TEMP TEMPLATE OLD.TEMP.X TEMP.X", () => {
     _ = run_night()
