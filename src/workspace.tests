@@ -53,6 +53,32 @@ test "an extended file has to keep its old records" {
   })
 }
 
+// Each true is a newline, and each false is a letter.
+fn text_of(marks: [Bool]) -> Text {
+  marks.map(mark => if mark { "\n" } else { "x" }).join("")
+}
+
+test "a plain addition keeps every old record, and counts the new ones" (
+  start: List<Bool>,
+  added: List<Bool>,
+) {
+  before = text_of(start)
+  after = text_of(start + added)
+  with_workspace("step A\nextends F", workspace => {
+    workspace.data.save("F", before)
+    workspace.prepare([])
+    workspace.data.save(workspace.copy_of(0, "F"), after)
+
+    effect = workspace.outputs([])[0].effect
+    old_count = before.lines().size
+    if after.lines()[..old_count] == before.lines() {
+      expect effect == :extended(after.lines().size - old_count)
+    } else {
+      expect effect is not :extended(_)
+    }
+  })
+}
+
 test "one changed byte is found anywhere in a large extended file" {
   size = 1_000_000
   with_workspace("step A\nextends F", workspace => {
