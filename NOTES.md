@@ -16,6 +16,9 @@ SPEC.md is a short brief. These are the choices that its owner is likeliest to w
 - **May a step change an existing file's permissions?** No: the file keeps its own, so that a private
   one stays private however a command rewrites its copy. But a `chmod` is then dropped without a
   word. A new file gets those that its step left, less the umask.
+- **What if a file that's extended doesn't end with a newline?** The addition runs on from its last
+  record, as it does with `>>`, and the log warns of that. Adding the newline, or failing the step,
+  would protect that record, but would spoil files of fixed-length or binary records.
 - **Which result codes are failures?** All but 0, unless the step says that it accepts more.
 - **What's left of a job that's given up?** Nothing, so that submitting it again can't add its
   records twice. A real mainframe would keep what its good steps wrote.

@@ -108,4 +108,5 @@ that finished in an earlier run, and that no process outlives its step, are only
 - Reading the deck, which names are temporary, the meaning of each comparison, and removing what an
   undone step left in its folder.
 
-**Checked on every step:** a file that it extends still begins with its old records.
+**Checked on every step:** a file that it extends still begins with its old bytes. If they don't end
+with a newline, **the addition is joined to the last record,** and the log says so.

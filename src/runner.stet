@@ -214,7 +214,10 @@ fn run_command(
 type Verdict = passed(Code) | failed(reason: Text)
 
 fn judge(exit: shell.Exit, highest_accepted: Code, outputs: [Output]) -> Verdict {
-  spec is_undamaged = every output in outputs { output.effect is :created(_) | :extended(_) }
+  spec is_undamaged = every output in outputs {
+    output.effect is :created(_) | :extended(_) | :joined(_)
+  }
+
   claim every code: Code {
     (result == :passed(code)) == (exit == :code(code) and code <= highest_accepted and is_undamaged)
   }
@@ -230,7 +233,7 @@ fn judge(exit: shell.Exit, highest_accepted: Code, outputs: [Output]) -> Verdict
 
   for output in outputs {
     match output.effect {
-      :created(_) | :extended(_) => {}
+      :created(_) | :extended(_) | :joined(_) => {}
       :overwritten => return :failed("it overwrote {output.file}, which it may only extend")
       :removed => return :failed("it didn't leave a file named {output.file}")
     }
@@ -251,6 +254,10 @@ fn describe(output: Output) -> Text {
   match output.effect {
     :created(count) => "a new {output.file} of {count.with_noun("record", "records")}"
     :extended(count) => "an addition of {count.with_noun("record", "records")} to {output.file}"
+    :joined(count) => {
+      addition = "an addition of {count.with_noun("record", "records")} to {output.file}"
+      "{addition}, and a CHANGE to its last one, which had no newline"
+    }
     :overwritten | :removed => "the damage to {output.file}"
   }
 }

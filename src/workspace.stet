@@ -20,8 +20,9 @@ pub data Output { file: Text, effect: Effect }
 pub type Effect =
   | created(records: Int)
   | extended(records: Int)
-  | overwritten  // It was to be extended, but it no longer begins with its old records.
-  | removed      // It's no longer an ordinary file.
+  | joined(records: Int)  // It was extended, but the addition ran on from its last record.
+  | overwritten           // It was to be extended, but it no longer begins with its old records.
+  | removed               // It's no longer an ordinary file.
 
 fn Workspace.job_folder(self) -> Text { "{work_folder}/{@job.name}" }
 
@@ -125,7 +126,19 @@ fn Workspace.effect_on(self, history: [Outcome], file: Text) -> Effect {
 
   source = @locate(history, file) else return :extended(count_records(written, 0))
   old_size = shared_start(written, @data.open(source)) else return :overwritten
-  :extended(count_records(written, old_size))
+  addition(written, old_size)
+}
+
+// If the old last record had no newline, the first line of the addition is the rest of it.
+fn addition(file: io.File, old_size: Size) -> Effect {
+  lines = count_records(file, old_size)
+  if old_size == 0 { return :extended(lines) }
+
+  match file.read_exact(old_size - 1, 2) {
+    none | some(['\n', _]) => :extended(lines)
+    some([_, '\n']) => :extended(lines - 1)
+    else => :joined(lines - 1)
+  }
 }
 
 // Returns the size of `start`, if the file begins with all of it.
