@@ -43,6 +43,7 @@ pub fn run_steps(workspace: Workspace, data_path: Path, edit log: JobLog) -> Lis
   job = workspace.job
   var progress = Progress {}
   while job.steps.get(progress.history.size) is some(step) {
+    // Each failure so far has used one restart.
     invariant go_back.calls.size == progress.restarts <= job.max_restarts
     invariant progress.restarted_at <= progress.history.size
       and restart.is_safe(job, progress.history[..progress.restarted_at])
