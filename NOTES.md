@@ -25,6 +25,15 @@ SPEC.md is a short brief. These are the choices that its owner is likeliest to w
 - **Do later jobs run after one is given up?** Not those that share a file with it which either of
   them changes, since they'd see stale data or spoil its rerun. But if both only extend the file,
   the later one goes ahead, so that one trainee's mistake doesn't stop the whole class.
+- **Should a job notice that another program has edited its file?** Other programs aren't kept out,
+  and **their edits are lost without a word** if a running job goes on to save that file. An edit
+  during a step that extends the file fails that step instead, as if the step had overwritten it. A
+  job could be given up if its files have changed since it began.
+- **When is a job the same job?** Finished jobs are remembered by night and name, in `.restart` in
+  the data folder. So one that's edited after it has finished, or **has the same name in another
+  deck, isn't run** that night, and the exit code is still 0. Such a deck could be refused.
+- **May an earlier night be run after a later one?** Yes, and its unfinished jobs then replace the
+  files that the later night made. That could be refused too.
 
 ## Rules that must always hold
 1. A restart never begins at a step whose temporary inputs are gone, nor at one that leads to such
@@ -50,16 +59,13 @@ SPEC.md is a short brief. These are the choices that its owner is likeliest to w
 - A step that both reads and creates a file gets its old records, and may rewrite them.
 - Changes to a file that a step only reads are dropped. So are files that it doesn't declare, which
   the log names.
-- Only the user who runs a night can look into its steps' folders.
+- Only the user who runs a night can look into its steps' folders, or clear them after a kill.
 - A restart also takes back the deletions of the steps that it repeats.
 - A job holds all of its files from start to end, even those of steps that turn out to be skipped.
 - A job that follows a held job is held by the same rule as if that one had been given up.
-- Finished jobs are remembered by night and name, in `.restart` in the data folder. So one that's
-  edited after it has finished, or has the same name in another deck, isn't run again that night.
 - A job that was given up, stopped or killed begins at its first step in the next run, with a fresh
   count of restarts.
 - Ctrl-C, SIGTERM and SIGHUP stop the jobs and print the log. A run that's killed prints none.
-- A second run on the same data folder is refused. Other programs aren't kept out, and their edits
-  to a file are lost if a running job goes on to save it.
+- A second run on the same data folder is refused.
 - A job waits for as long as a step with no time limit runs.
 - The log has the last 8 KiB of what each command prints. A record is a line.

@@ -75,9 +75,11 @@ read from the deck, and trust the disk to do what it's asked. None of them is ab
   that the kept steps left, or emptied if there's none. It never comes from a step that was undone.
 - If commands only add to what they're given, that version has each kept step's records once, unless
   a later step has replaced or deleted the file, and has none from a step that was undone.
-- A job that's recorded as finished on this night isn't started. A job's turn saves it at most once,
-  from the versions that its last history left, and only after all of them are drafted and synced.
-  Saving replaces and removes whole files, so repeating it can't add to one.
+- A job is only started once a look for its record of finishing on this night has found none.
+  Writing that record, and finding it, are only tested.
+- A job's turn saves it at most once, from the versions that its last history left, and only after
+  all of them are drafted and synced. Saving replaces and removes whole files, so repeating it can't
+  add to one.
 - No job starts until the run has taken the folder's lock and applied each save that it finds ready.
 
 That the pieces add up to the right bytes on the disk is only tested. So is that no record is added
@@ -105,6 +107,7 @@ that finished in an earlier run, and that no process outlives its step, are only
   commands that misbehave are tested on fixed decks.
 - **The files after a night,** against that model and one in which no step fails. Drawn nights are
   also stopped, killed and cut off from power, and a fixed one meets disk failures too.
+- Files' permissions, and that a step's time limit is kept while another job's files are slow.
 - Reading the deck, which names are temporary, the meaning of each comparison, and removing what an
   undone step left in its folder.
 
