@@ -333,6 +333,39 @@ test "the log says why a step that might be skipped can't be counted on" with sc
   with_deck(text, () => { expect run_night().contains(restart) })
 }
 
+test "a job goes back for a file only if some accepted code would leave it lost" with scenarios {
+  (code, remake_skip, use_skip, start, record) = each(
+    (4, "skip if CHECK > 4", "", "CHECK", "remade"),
+    (0, "skip if CHECK = 4", "skip if CHECK = 4", "CHECK", "remade"),
+    (4, "skip if CHECK >= 4", "", "SORT", "sorted.2"),
+  )
+
+  text = """
+    job PAY
+    step SORT
+      creates TEMP.X
+      run add TEMP.X sorted.$ATTEMPT
+    step CHECK
+      accepts 4
+      run on 1 exit 12; exit {code}
+    step REMAKE
+      {remake_skip}
+      creates TEMP.X
+      run add TEMP.X remade
+    step USE
+      {use_skip}
+      reads TEMP.X
+      creates USED
+      run copy TEMP.X USED
+    """
+
+  with_deck(text, () => {
+    log = run_night()
+    expect log.contains("RESTART 1 of 2 is at {start},") and read_file("data/USED") == "{record}\n"
+    expect log.contains("REMAKE creates it too, but isn't sure to run") == (start == "SORT")
+  })
+}
+
 test "the limit on restarts is for the whole job" with scenarios {
   limit = each(0..=3)
   with_deck("job A\nrestarts {limit}\nstep S\nrun on 1 exit 1\nstep T\nrun on 2 exit 1", () => {

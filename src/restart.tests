@@ -75,14 +75,13 @@ test "a skip that tests a step which is sure to be skipped can't go either way" 
   expect restart_step("step A, creates TEMP.T; B; {steps}", one_done) == "B"
 }
 
-// This is an open question in NOTES.md. No mix of codes would miss a file after a restart at B.
-test "it doesn't work out that skips on a repeated step's code cancel out" {
+test "it works out that skips on a repeated step's code cancel out" {
   steps = each(
     "C, skip if B = 4, creates TEMP.T; D, skip if B = 4, reads TEMP.T",
     "C, skip if B = 4, creates TEMP.T; D, skip if B != 4, creates TEMP.T; E, reads TEMP.T",
   )
 
-  expect restart_step("step A, creates TEMP.T; B, accepts 4; {steps}", one_done) == "A"
+  expect restart_step("step A, creates TEMP.T; B, accepts 4; {steps}", one_done) == "B"
 }
 
 test "a skip that has nothing to do with the lost file doesn't take it further back" {
