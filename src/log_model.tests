@@ -173,30 +173,33 @@ fn choose_restart(job: DrawnJob, kept: [Run], edit lines: List<Text>) -> Int {
   start
 }
 
-// Plays on from these runs with the worst luck: a step that may be skipped does need its inputs,
-// but doesn't replace a lost file.
+// Plays on from these runs in every way, a step at a time, until one needs a file that's lost.
 fn objection(job: DrawnJob, kept: [Run]) -> List<Text>? {
-  var lost = temporary_files(job, kept), may_run = List<Int>()
+  var ways: List<List<Run>> = [kept]
   for at in kept.size..job.steps.size {
     step = job.steps[at]
-    if step.skips.any(skip => is_met(skip, kept)) { continue }
-    may_be_skipped = step.skips.any(skip => may_run.has(skip.step))
-    may_run.push(at)
+    running = ways.filter(way => not step.skips.any(skip => is_met(skip, way)))
     for file in step.reads + step.extends {
-      (_, writer) = lost.first_where(((name, _)) => name == file) else continue
+      (_, writer) =
+        temporary_files(job, kept).first_where(((name, _)) => name == file) else continue
+      if not running.any(way => temporary_files(job, way).has((file, writer))) { continue }
       who = if at == kept.size { "it" } else { "the later step {step.name}" }
-      needs = if may_be_skipped { "might run, and needs" } else { "needs" }
+      needs = if running.size < ways.size { "might run, and needs" } else { "needs" }
       first = "can't restart at S{kept.size}: {who} {needs} {file} from S{writer}, which is gone"
       makers = job.steps[kept.size..at].filter(other => other.creates.has(file))
       return [first] + makers.map(other => "{other.name} creates it too, but isn't sure to run")
     }
 
-    if not may_be_skipped {
-      lost.retain(((file, _)) => not (step.creates + step.deletes).has(file))
-    }
+    ways = ways.flat_map(way => next_runs(step, way).map(run => way + [run]))
   }
 
   none
+}
+
+// A drawn skip compares with 0 or 4, so 2 stands for the codes between. The attempt doesn't matter.
+fn next_runs(step: DrawnStep, way: [Run]) -> List<Run> {
+  if step.skips.any(skip => is_met(skip, way)) { return [Run { attempt: 0, code: none }] }
+  [0, 2, 4].map(code => Run { attempt: 0, code })
 }
 
 // The step that failed is the one after `kept`. It hasn't deleted anything.

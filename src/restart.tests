@@ -1,5 +1,5 @@
 import ./deck
-import ./jobs { Condition }
+import ./jobs { Comparison, Condition }
 
 // Names the restart step for a job with these steps, which are separated by `;`.
 fn restart_step(steps: Str, history: [Outcome]) -> Text {
@@ -97,12 +97,16 @@ test "a skip that has nothing to do with the lost file doesn't take it further b
 
 type Use = nothing | reads | creates | extends | deletes | reads_and_deletes | rewrites
 type Pick = Int where 0 <= it <= 5
+type SmallCode = Int where 0 <= it <= 2
 
-// A step's use of two temporary files, and the earlier step whose code of 1 skips it.
-data Sketch { x: Use, y: Use, skipped_by: Pick?, code_is_one: Bool }
+data SkipSketch { tested: Pick, comparison: Comparison, code: SmallCode }
+
+// A step's use of two temporary files, its skips, and the code that it ended with before the
+// failure.
+data Sketch { x: Use, y: Use, skips: [SkipSketch?; 2], accepts: SmallCode, code: SmallCode }
 
 fn sketched_step(at: Size, sketch: Sketch) -> Step {
-  var step = Step { name: "S{at}" }
+  var step = Step { name: "S{at}", highest_accepted: sketch.accepts }
   for (file, use) in [("TEMP.X", sketch.x), ("TEMP.Y", sketch.y)] {
     if use is :reads | :reads_and_deletes | :rewrites { step.reads.push(file) }
     if use is :creates | :rewrites { step.creates.push(file) }
@@ -110,105 +114,87 @@ fn sketched_step(at: Size, sketch: Sketch) -> Step {
     if use is :deletes | :reads_and_deletes { step.deletes.push(file) }
   }
 
-  if sketch.skipped_by is some(other) and other < at {
-    step.skip_if.push(Condition { step: other, comparison: :equal, code: 1 })
+  for drawn in sketch.skips {
+    if at > 0 and drawn is some(skip) {
+      condition = Condition { step: skip.tested % at, comparison: skip.comparison, code: skip.code }
+      step.skip_if.push(condition)
+    }
   }
 
   step
 }
 
-// Which steps are skipped, if those in `ones` end with code 1 and the rest with 0.
-fn skips_for(job: Job, ones: [Bool]) -> List<Bool> {
-  var skips = List<Bool>()
-  for step in job.steps {
-    skips.push(step.skip_if.any(condition => ones[condition.step] and not skips[condition.step]))
-  }
-
-  skips
+fn is_next_skipped(job: Job, history: [Outcome]) -> Bool {
+  job.steps[history.size].skip_if.any(condition => is_met(condition, history))
 }
 
-// Plays the job through with these skips, and loses its files just before the step `start`.
-fn misses_a_file(job: Job, skips: [Bool], start: Int) -> Bool {
-  var present = Set<Text>(), lost = Set<Text>()
-  for at, step in job.steps {
-    if at == start { lost = copy present }
-    if skips[at] { continue }
-    if (step.reads + step.extends).any(file => lost.has(file)) { return true }
-    for file in step.creates + step.extends + step.deletes { _ = lost.swap_remove(file) }
-    present.extend(step.creates + step.extends)
-    for file in step.deletes { _ = present.swap_remove(file) }
-  }
+// Every way for the job to end after this history, with every code that each step accepts.
+fn futures(job: Job, history: List<Outcome>) -> List<List<Outcome>> {
+  step = job.steps.get(history.size) else return [history]
+  if is_next_skipped(job, history) { return futures(job, history + [:skipped]) }
 
-  false
-}
-
-// Every list that differs from `flags` only where `is_free` allows.
-fn mixes(flags: [Bool], is_free: fn(Int) -> Bool) -> List<List<Bool>> {
-  var found: List<List<Bool>> = [[]]
-  for at, flag in flags {
-    choices: List<Bool> = if is_free(at) { [false, true] } else { [flag] }
-    found = found.flat_map(earlier => choices.map(choice => earlier + [choice]))
-  }
-
+  var found = List<List<Outcome>>()
+  for code in 0..=step.highest_accepted { found.append(futures(job, history + [:ran(code)])) }
   found
 }
 
-// Tries every mix of codes that the steps from `start` on could end with.
-fn may_miss_a_file(job: Job, ones: [Bool], start: Int) -> Bool {
-  mixes(ones, at => at >= start).any(mix => misses_a_file(job, skips_for(job, mix), start))
+// Plays the job through, and loses its files just before the step `start`. Returns the first step
+// that misses one, with that file and its writer.
+fn first_miss(job: Job, future: [Outcome], start: Int) -> (Int, Text, Int)? {
+  var writers = Map<Text, Int>()
+  for at, step in job.steps {
+    if future[at] is :skipped { continue }
+    for file in step.reads + step.extends {
+      if writers.get(file) is some(writer) and writer < start <= at { return (at, file, writer) }
+    }
+
+    for file in step.creates + step.extends { writers[file] = at }
+    for file in step.deletes { _ = writers.swap_remove(file) }
+  }
+
+  none
 }
 
-// Whether the step's skip depends on one that a restart at `start` could run again.
-fn has_open_skip(job: Job, ones: [Bool], step: Step, start: Int) -> Bool {
-  futures = mixes(ones, at => at >= start).map(mix => skips_for(job, mix))
-  step.skip_if.any(condition => {
-    condition.step >= start and futures.any(skips => not skips[condition.step])
-  })
-}
-
-fn sketched_failure(sketches: [Sketch], failed: Pick) -> (Job, List<Bool>, List<Outcome>) {
-  steps = List.filled_by(sketches.size, at => sketched_step(at, sketches[at]))
-  job = Job { name: "J", steps }
-  ones = sketches.map(sketch => sketch.code_is_one)
-  skips = skips_for(job, ones)
-  history: List<Outcome> = List.filled_by(failed, at => if skips[at] {
-    :skipped
-  } else if ones[at] {
-    :ran(1)
-  } else {
-    :ran(0)
-  })
-
-  (job, ones, history)
-}
-
-test "matches a model that tries every future" (sketches: [Sketch; 6], failed: Pick) {
-  (job, ones, history) = sketched_failure(sketches, failed)
+// The chosen step has to be safe, and each later one ruled out by a miss that can really happen.
+fn check_plan(job: Job, history: [Outcome]) {
   chosen = plan(job, history)
-  expect not may_miss_a_file(job, ones, chosen.start)
-
-  // A later step is passed over only if it's unsafe, or there's an open skip on the step that needs
-  // the lost file, or on one that would replace that file first.
-  for later in chosen.start + 1..failed + 1 {
-    obstacle = chosen.obstacles[failed - later]
-    replacers = job.steps[later..obstacle.reader].filter(
-      step => (step.creates + step.extends + step.deletes).has(obstacle.file)
-    )
-    expect may_miss_a_file(job, ones, later)
-      or has_open_skip(job, ones, job.steps[obstacle.reader], later)
-      or replacers.any(step => has_open_skip(job, ones, step, later))
+  for start in chosen.start..=history.size {
+    misses = futures(job, history[..start]).filter_map(future => first_miss(job, future, start))
+    if start == chosen.start {
+      expect misses.is_empty()
+    } else {
+      found = chosen.obstacles[history.size - start]
+      expect misses.has((found.reader, found.file, found.writer))
+    }
   }
 }
 
-test "it's exactly the latest step that's safe whichever way each open skip goes" (
+test "it's exactly the latest step from which no future misses a file" (
   sketches: [Sketch; 6],
   failed: Pick,
 ) {
-  (job, ones, history) = sketched_failure(sketches, failed)
-  is_safe_from = List.filled_by(failed + 1, start => {
-    futures = mixes(skips_for(job, ones), at => has_open_skip(job, ones, job.steps[at], start))
-    not futures.any(skips => misses_a_file(job, skips, start))
-  })
+  steps = List.filled_by(sketches.size, at => sketched_step(at, sketches[at]))
+  job = Job { name: "J", steps }
+  var history = List<Outcome>()
+  for sketch in sketches[..failed] {
+    code = min(sketch.code, sketch.accepts)
+    history.push(if is_next_skipped(job, history) { :skipped } else { :ran(code) })
+  }
 
-  expect plan(job, history).start == is_safe_from.find_last_where(it_is => it_is)
+  check_plan(job, history)
+}
+
+// Drawn skips seldom cancel out, so these are all tried.
+test "it's exact for any two skips, on the steps that remake and read a lost file" {
+  tests = Comparison.all.flat_map(it => [0, 1, 2].map(code => "{it.symbol} {code}"))
+  first = "step A\ncreates TEMP.T\nstep B\naccepts {each(0..=2)}"
+  for remake_test in tests {
+    for read_test in tests {
+      remake = "step C\naccepts 1\nskip if B {remake_test}\ncreates TEMP.T"
+      for tested in ["B", "C"] {
+        reader = "step D\nskip if {tested} {read_test}\nreads TEMP.T"
+        check_plan(deck.parse("job J\n{first}\n{remake}\n{reader}")[0], one_done)
+      }
+    }
+  }
 }
