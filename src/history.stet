@@ -8,14 +8,7 @@ pub type Outcome = ran(Code) | skipped
 // done yet.
 pub fn is_met(condition: Condition, history: [Outcome]) -> Bool {
   some(:ran(code)) = history.get(condition.step) else return false
-  match condition.comparison {
-    :equal => code == condition.code
-    :not_equal => code != condition.code
-    :below => code < condition.code
-    :at_most => code <= condition.code
-    :above => code > condition.code
-    :at_least => code >= condition.code
-  }
+  condition.holds_for(code)
 }
 
 pub spec fn is_skipped(step: Step, history: [Outcome]) -> Bool {

@@ -29,6 +29,17 @@ pub table Comparison | symbol: Str {
   at_least           | ">="
 }
 
+pub fn Condition.holds_for(self, code: Code) -> Bool {
+  match @comparison {
+    :equal => code == @code
+    :not_equal => code != @code
+    :below => code < @code
+    :at_most => code <= @code
+    :above => code > @code
+    :at_least => code >= @code
+  }
+}
+
 // A temporary file belongs to one job, and lasts until that job ends or fails.
 pub fn is_temporary(file: Str) -> Bool { file.starts_with("TEMP.") }
 
