@@ -7,12 +7,6 @@ SPEC.md is a short brief. These are the choices that its owner is likeliest to w
   pretend programs.
 - **When are temporary files gone?** All of a job's are lost when it fails, as on a mainframe, and
   not only those that a step has deleted.
-- **How far back does a restart *have* to go?** Each skip that tests a step which will be run again
-  is taken to go either way, by itself. So a restart goes further back than any real codes call for
-  if such skips cancel out, or if the tested step's `accepts` settles one. An example is a step that
-  remakes a lost file and the step that reads it, when both say `skip if CHECK = 4`. It's always
-  safe, and the log names the step that "might run" or "isn't sure to run". An exact answer would
-  have to search the mixes of codes, whose number can double with each step.
 - **May a step change an existing file's permissions?** No: the file keeps its own, so that a private
   one stays private however a command rewrites its copy. But a `chmod` is then dropped without a
   word. A new file gets those that its step left, less the umask.
@@ -38,8 +32,8 @@ SPEC.md is a short brief. These are the choices that its owner is likeliest to w
 ## Rules that must always hold
 1. A restart never begins at a step whose temporary inputs are gone, nor at one that leads to such
    a step.
-2. A restart goes back no further than it has to (see the question above), and a job is restarted no
-   more often than its limit.
+2. A restart goes back no further than it has to, unless the skips tell apart more than 1,000 mixes
+   of the codes still to come, and the log says so. A job is restarted no more often than its limit.
 3. Repeating a step never leaves its appended records in a file twice, even if the command is
    killed and run again.
 4. A job that changes a file never runs alongside another job using that file.
@@ -51,6 +45,8 @@ SPEC.md is a short brief. These are the choices that its owner is likeliest to w
 - A deck with a mistake runs no job. It's a mistake to read a temporary file that no earlier step
   writes, or to both create and extend a file in one step.
 - A test of a step that was skipped is false.
+- The choice of restart step goes by what the deck declares. So a step with no command is taken to
+  end with any code that it accepts, and a way of going on doesn't end at a file that never existed.
 - A step that reads a missing file gives its job up at once, since a restart wouldn't make the file.
   So does a file that can't be copied, or a link or a folder in a file's place. Deleting a missing
   file is harmless.

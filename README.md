@@ -48,8 +48,12 @@ folder isn't undone or kept apart from other jobs.
 
 ## What happens
 - **A failure loses all of the job's temporary files.** The job restarts at the latest step from
-  which no remaining step could need one of them. So a permanent file works as a checkpoint. A skip
-  that depends on a step that will be run again is taken to go either way.
+  which no way of going on runs a step that needs one of them. So a permanent file works as a
+  checkpoint. In a way of going on, each step that runs ends with a code from 0 to its `accepts`, and
+  the skips follow from those codes and the kept ones.
+- **Up to 1,000 mixes of the codes still to come are tried,** and mixes that skip the same steps count
+  as one. Past that, a *cautious rule* takes each skip that tests a step still to run to go either
+  way. That's safe, but may go back further than needed. The log says when it's used.
 - **Jobs that share a permanent file take turns** in the deck's order, unless both only read it.
 - **Permanent files change only when a job finishes.** One that's given up leaves them as they
   were. Later jobs that would have waited for it are held, unless both only extend the shared files.
@@ -63,10 +67,9 @@ read from the deck, and trust the disk to do what it's asked. None of them is ab
   or extends a temporary file as it was written before the latest restart's step.
 - A restart goes back to exactly the chosen step. A job is restarted no more often than its limit,
   and a failed step only gives it up for lack of restarts once they're all used.
-- Each later step, up to the one that failed, is ruled out by a lost file that some step may need.
-  That step really would run and miss the file, unless it, or a step that would change the file
-  first, has a skip that tests a step which is run again. Such a skip is taken to go either way, so
-  there **a restart can go further back than any real codes call for** (see NOTES.md).
+- Each later step, up to the one that failed, is ruled out by a way of going on in which the step
+  that's named really runs and misses the lost file. That step is said to be sure to run just when no
+  way skips it. The one exception is the cautious rule, which is only used past 1,000 mixes.
 - A job is only saved once each step is recorded with a code that it accepts, or has been skipped as
   the recorded codes call for. That those are the commands' own codes is only tested.
 

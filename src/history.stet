@@ -29,6 +29,12 @@ pub spec fn obeys_skips(job: Job, history: [Outcome]) -> Bool {
   }
 }
 
+pub spec fn has_only_accepted_codes(job: Job, history: [Outcome]) -> Bool {
+  history.size <= job.steps.size and every at, outcome in history {
+    if outcome is :ran(code) { code <= job.steps[at].highest_accepted }
+  }
+}
+
 pub spec fn has_changed(job: Job, history: [Outcome], at: Int, file: Text) -> Bool {
   0 <= at < history.size
     and at < job.steps.size

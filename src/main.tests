@@ -366,6 +366,43 @@ test "a job goes back for a file only if some accepted code would leave it lost"
   })
 }
 
+// CHECK fails once. Each of the warnings after it doubles the mixes of codes.
+fn deck_with_warnings(count: Int, last_steps: Str) -> Text {
+  var text = "job A\nstep FIRST\ncreates TEMP.T\nstep CHECK\nrun on 1 exit 8\n"
+  for at in 0..count {
+    text.add("step W{at}\naccepts 4\nstep N{at}\nskip if W{at} = 0\n")
+  }
+
+  text + last_steps
+}
+
+test "past 1,000 mixes of codes the cautious rule is used, and the log says so" with scenarios {
+  cautious = """
+    can't restart at CHECK: the later step USE is assumed to need TEMP.T from FIRST, which is gone
+    that's the cautious rule, since the skips tell apart more than 1,000 mixes of codes
+    RESTART 1 of 2 is at FIRST, the latest step that the cautious rule allows
+    """
+
+  count = each(9, 10, 60)
+  last_steps = "step AGAIN\nskip if W0 > 4\ncreates TEMP.T\nstep USE\nreads TEMP.T"
+  with_deck(deck_with_warnings(count, last_steps), () => {
+    log = run_night()
+    expect log.contains(if count == 9 { "is lost\nRESTART 1 of 2 is at CHECK," } else { cautious })
+  })
+}
+
+test "skips that can't matter to a lost file don't call for the cautious rule" with scenarios {
+  (last_steps, start) = each(
+    ("step USE\nreads TEMP.T", "FIRST"),
+    ("step AGAIN\ncreates TEMP.T\nstep USE\nskip if W0 = 4\nreads TEMP.T", "CHECK"),
+  )
+
+  with_deck(deck_with_warnings(20, last_steps), () => {
+    log = run_night()
+    expect log.contains("RESTART 1 of 2 is at {start},") and not log.contains("cautious")
+  })
+}
+
 test "the limit on restarts is for the whole job" with scenarios {
   limit = each(0..=3)
   with_deck("job A\nrestarts {limit}\nstep S\nrun on 1 exit 1\nstep T\nrun on 2 exit 1", () => {

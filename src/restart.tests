@@ -32,8 +32,8 @@ test "it goes back along a chain of temporary files, as far as a permanent one" 
     """)[0]
 
   obstacles: List<Obstacle> = [
-    Obstacle { start: 3, reader: 3, file: "TEMP.Y", writer: 2 },
-    Obstacle { start: 2, reader: 2, file: "TEMP.X", writer: 1 },
+    Obstacle { start: 3, reader: 3, file: "TEMP.Y", writer: 2, need: :sure_to_run },
+    Obstacle { start: 2, reader: 2, file: "TEMP.X", writer: 1, need: :sure_to_run },
   ]
 
   expect plan(job, [:ran(0), :ran(0), :ran(0)]) == Plan { start: 1, obstacles }
@@ -65,14 +65,25 @@ test "a step that's sure to be skipped needs nothing, and makes nothing" {
 }
 
 test "it doesn't count on the code of a step that will be run again" {
-  expect restart_step("step A, creates TEMP.T; B; C, skip if B = 0, reads TEMP.T", one_done) == "A"
-  maker = "step A, creates TEMP.T; B; C, skip if B = 4, creates TEMP.T; D, reads TEMP.T"
+  reader = "step A, creates TEMP.T; B, accepts 4; C, skip if B = 0, reads TEMP.T"
+  expect restart_step(reader, one_done) == "A"
+  maker = "step A, creates TEMP.T; B, accepts 4; C, skip if B = 4, creates TEMP.T; D, reads TEMP.T"
   expect restart_step(maker, one_done) == "A"
 }
 
 test "a skip that tests a step which is sure to be skipped can't go either way" {
   steps = "C, skip if A = 0; D, skip if C > 0, creates TEMP.T; E, reads TEMP.T"
   expect restart_step("step A, creates TEMP.T; B; {steps}", one_done) == "B"
+}
+
+test "a skip is settled if every code that its step accepts has the same effect" {
+  steps = each(
+    "B; C, skip if B = 0, reads TEMP.T",
+    "B; C, skip if B = 4, creates TEMP.T; D, reads TEMP.T",
+    "B, accepts 4; C, skip if B > 4, creates TEMP.T; D, reads TEMP.T",
+  )
+
+  expect restart_step("step A, creates TEMP.T; {steps}", one_done) == "B"
 }
 
 test "it works out that skips on a repeated step's code cancel out" {
@@ -129,12 +140,12 @@ fn is_next_skipped(job: Job, history: [Outcome]) -> Bool {
 }
 
 // Every way for the job to end after this history, with every code that each step accepts.
-fn futures(job: Job, history: List<Outcome>) -> List<List<Outcome>> {
+fn endings(job: Job, history: List<Outcome>) -> List<List<Outcome>> {
   step = job.steps.get(history.size) else return [history]
-  if is_next_skipped(job, history) { return futures(job, history + [:skipped]) }
+  if is_next_skipped(job, history) { return endings(job, history + [:skipped]) }
 
   var found = List<List<Outcome>>()
-  for code in 0..=step.highest_accepted { found.append(futures(job, history + [:ran(code)])) }
+  for code in 0..=step.highest_accepted { found.append(endings(job, history + [:ran(code)])) }
   found
 }
 
@@ -159,12 +170,15 @@ fn first_miss(job: Job, future: [Outcome], start: Int) -> (Int, Text, Int)? {
 fn check_plan(job: Job, history: [Outcome]) {
   chosen = plan(job, history)
   for start in chosen.start..=history.size {
-    misses = futures(job, history[..start]).filter_map(future => first_miss(job, future, start))
+    ways = endings(job, history[..start])
+    misses = ways.filter_map(future => first_miss(job, future, start))
     if start == chosen.start {
       expect misses.is_empty()
     } else {
       found = chosen.obstacles[history.size - start]
       expect misses.has((found.reader, found.file, found.writer))
+      is_ever_skipped = ways.any(future => future[found.reader] is :skipped)
+      expect found.need == if is_ever_skipped { :might_run } else { :sure_to_run }
     }
   }
 }

@@ -1,7 +1,9 @@
 // Runs one job's steps, restarts it when one fails, and explains all that in its log.
+import cores
 import tasks
 import ./background { in_background }
-import ./history { Outcome, is_skipped, obeys_skips, skip_reason }
+import ./futures { max_mixes }
+import ./history { Outcome, has_only_accepted_codes, is_skipped, obeys_skips, skip_reason }
 import ./job_log { JobLog }
 import ./jobs { Code, Condition, Job, is_temporary }
 import ./restart { Obstacle }
@@ -73,12 +75,6 @@ pub fn run_steps(workspace: Workspace, data_path: Path, edit log: JobLog) -> Lis
   progress.history
 }
 
-spec fn has_only_accepted_codes(job: Job, history: [Outcome]) -> Bool {
-  history.size <= job.steps.size and every at, outcome in history {
-    if outcome is :ran(code) { code <= job.steps[at].highest_accepted }
-  }
-}
-
 fn run_step(
   workspace: Workspace,
   data_path: Path,
@@ -138,10 +134,17 @@ fn go_back(workspace: Workspace, edit progress: Progress, edit log: JobLog) {
     log.detail("the temporary file {file} is lost")
   }
 
-  plan = restart.plan(job, progress.history)
-  for obstacle in plan.obstacles { explain_obstacle(job, progress.history, obstacle, edit log) }
+  // Other jobs keep their time limits meanwhile. A proof can follow a map, but not `cores.compute`.
+  plan = cores.map([progress.history], history => restart.plan(job, history))[0]
+  for obstacle in plan.obstacles { explain_obstacle(job, obstacle, edit log) }
   progress.restarts += 1
-  choice = "{job.steps[plan.start].name}, the latest step from which no lost file is needed"
+  rule = if plan.obstacles.any(obstacle => obstacle.need is :assumed) {
+    "that the cautious rule allows"
+  } else {
+    "from which no lost file is needed"
+  }
+
+  choice = "{job.steps[plan.start].name}, the latest step {rule}"
   log.note("RESTART {progress.restarts} of {job.max_restarts} is at {choice}")
 
   for at in reverse plan.start..progress.outputs.size {
@@ -162,20 +165,25 @@ fn go_back(workspace: Workspace, edit progress: Progress, edit log: JobLog) {
   progress.restarted_at = proof_only(plan.start)
 }
 
-fn explain_obstacle(job: Job, history: [Outcome], obstacle: Obstacle, edit log: JobLog) {
+fn explain_obstacle(job: Job, obstacle: Obstacle, edit log: JobLog) {
   reader = job.steps[obstacle.reader]
   who = if obstacle.reader == obstacle.start { "it" } else { "the later step {reader.name}" }
-  kept = history[..obstacle.start]
-  needs = if reader.skip_if.all(condition => restart.is_settled(job, condition, kept)) {
-    "needs"
-  } else {
-    "might run, and needs"
+  needs = match obstacle.need {
+    :sure_to_run => "needs"
+    :might_run => "might run, and needs"
+    :assumed => "is assumed to need"
   }
 
   file = "{obstacle.file} from {job.steps[obstacle.writer].name}"
   log.detail(
     "can't restart at {job.steps[obstacle.start].name}: {who} {needs} {file}, which is gone"
   )
+
+  if obstacle.need is :assumed {
+    mixes = "more than {max_mixes.with_commas()} mixes of codes"
+    log.detail("  that's the cautious rule, since the skips tell apart {mixes}")
+    return
+  }
 
   // A step that was sure to run and replace the file would have removed the obstacle.
   for step in job.steps[obstacle.start..obstacle.reader] {

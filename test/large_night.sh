@@ -29,6 +29,20 @@ done > deck
   echo 'run [ $ATTEMPT = 2 ]'
 } >> deck
 
+# A job fails halfway through 255 steps. Each of the 126 steps that it passes over takes a search of
+# 1,000 mixes of codes, the most that are tried.
+{
+  printf 'job MIXES\nstep MAKE\ncreates TEMP.X\n'
+  printf 'step IDLE%s\n' $(seq 126)
+  echo 'run [ $ATTEMPT = 2 ]'
+  for check in A B C; do
+    printf 'step %s\naccepts 255\n' $check
+    for code in $(seq 9); do printf 'step %s\nskip if %s = %s\n' $check$code $check $code; done
+  done
+  for step in $(seq 48); do printf 'step D%s\nstep E%s\nskip if D%s = 0\n' $step $step $step; done
+  printf 'step USE\nskip if A = 1\nreads TEMP.X\n'
+} >> deck
+
 # A file of five million records is extended twice, and the second try is kept.
 mkdir data
 seq 5000000 > data/BIG
@@ -36,7 +50,8 @@ printf 'job BIG\nstep S\nextends BIG\nrun echo 5000001 >> BIG; [ $ATTEMPT = 2 ]\
 
 "$PROGRAM" deck data > log
 [ "$(grep -c 'RESTART 1 of 2 is at OPEN' log)" = $jobs ]
-[ "$(grep -c 'FAILS' log)" = $((jobs + 2)) ]
+[ "$(grep -c 'FAILS' log)" = $((jobs + 3)) ]
+grep -q 'RESTART 1 of 2 is at MAKE, the latest step from which no lost file is needed' log
 grep -q 'RESTART 1 of 2 is at S1,' log
 for ledger in $(seq 10); do seq $ledger 10 $jobs | diff - data/LEDGER$((ledger % 10)); done
 seq 5000001 | cmp - data/BIG
