@@ -266,13 +266,14 @@ test "a private file's records stay private while a job works on them" with scen
   })
 }
 
-test "the log says when an addition runs on from a last record with no newline" with scenarios {
-  with_deck("job A\nstep S\nextends LEDGER\nrun add LEDGER bob; add LEDGER cal", () => {
+test "a last record with no newline is given one before an addition" with scenarios {
+  with_deck("job A\nstep S\nextends LEDGER\nrun add LEDGER bob", () => {
     write_file("data/LEDGER", "ann")
-    expect run_night().contains(
-      "made an addition of 1 record to LEDGER, and a CHANGE to its last one, which had no newline"
+    log = run_night()
+    expect read_file("data/LEDGER") == "ann\nbob\n"
+    expect log.contains(
+      "made an addition of 1 record to LEDGER, after a newline was supplied for its last one\n"
     )
-    expect read_file("data/LEDGER") == "annbob\ncal\n"
   })
 }
 
