@@ -10,9 +10,6 @@ SPEC.md is a short brief. These are the choices that its owner is likeliest to w
 - **May a step change an existing file's permissions?** No: the file keeps its own, so that a private
   one stays private however a command rewrites its copy. But a `chmod` is then dropped without a
   word. A new file gets those that its step left, less the umask.
-- **What if a file that's extended doesn't end with a newline?** The addition runs on from its last
-  record, as it does with `>>`, and the log warns of that. Adding the newline, or failing the step,
-  would protect that record, but would spoil files of fixed-length or binary records.
 - **Which result codes are failures?** All but 0, unless the step says that it accepts more.
 - **What's left of a job that's given up?** Nothing, so that submitting it again can't add its
   records twice. A real mainframe would keep what its good steps wrote.
@@ -39,6 +36,7 @@ SPEC.md is a short brief. These are the choices that its owner is likeliest to w
 4. A job that changes a file never runs alongside another job using that file.
 5. A job's changes to permanent files are kept in full or not at all.
 6. The final log explains every wait, skip and restart choice.
+7. Extending a file keeps each old record whole, and adds each new one once.
 
 ## Other rules that a user would notice
 - A name is a capital followed by up to 43 capitals, digits, dots, underscores or hyphens.
@@ -52,6 +50,8 @@ SPEC.md is a short brief. These are the choices that its owner is likeliest to w
   file is harmless.
 - A step also fails if it's killed, leaves a process running, overwrites a file that it extends or
   removes a file that it writes.
+- A step that extends a file finds the supplied newline already in its copy. So if its addition begins
+  with a newline, that's an empty record. An addition's own last record is saved as the step wrote it.
 - A step that both reads and creates a file gets its old records, and may rewrite them.
 - Changes to a file that a step only reads are dropped. So are files that it doesn't declare, which
   the log names.
@@ -64,4 +64,4 @@ SPEC.md is a short brief. These are the choices that its owner is likeliest to w
 - Ctrl-C, SIGTERM and SIGHUP stop the jobs and print the log. A run that's killed prints none.
 - A second run on the same data folder is refused.
 - A job waits for as long as a step with no time limit runs.
-- The log has the last 8 KiB of what each command prints. A record is a line.
+- The log has the last 8 KiB of what each command prints.

@@ -35,12 +35,14 @@ are in capitals. A file is temporary if its name begins with `TEMP.`, and otherw
 | `step NAME` | Begins a step of that job. The rest describe the step. |
 | `reads FILE…` | It needs these files. |
 | `creates FILE…` | It writes these afresh, in place of any that exist. |
-| `extends FILE…` | It adds records to these, with `>>`. One that's missing starts empty. |
+| `extends FILE…` | It adds records to these, with `>>`. One that's missing starts empty. If a file's last record has no newline, one is supplied before the addition, and the log says so. A step that adds nothing leaves the bytes as they were. |
 | `deletes FILE…` | These are deleted when it has ended well. |
 | `skip if STEP > N` | Skips it by an earlier step's result code. There are also `=`, `!=`, `<`, `<=` and `>=`. If there are several of these lines, any one is enough. |
 | `accepts N` | The highest result code that isn't a failure. The default is 0. |
 | `time 90s` | It fails if it runs for longer. The default is no limit. |
 | `run COMMAND` | A shell line, whose exit code is the result code. `$ATTEMPT` is 1, and goes up with each restart. A step with no command ends with code 0. |
+
+A record is a line. To add to a file that isn't lines, declare it in both `reads` and `creates`.
 
 A command runs in a folder that has only copies of the files that its step declares. **That isn't a
 sandbox.** Commands have your rights, so run only decks that you trust. What they do outside that
@@ -76,6 +78,7 @@ read from the deck, and trust the disk to do what it's asked. None of them is ab
 **Appended records.** Proved:
 - Before a step's command runs, its copy of each file that it extends is replaced by the version
   that the kept steps left, or emptied if there's none. It never comes from a step that was undone.
+  Supplying its final newline after that is only tested.
 - If commands only add to what they're given, that version has each kept step's records once, unless
   a later step has replaced or deleted the file, and has none from a step that was undone.
 - A job is only started once a look for its record of finishing on this night has found none.
@@ -114,5 +117,4 @@ that finished in an earlier run, and that no process outlives its step, are only
 - Reading the deck, which names are temporary, the meaning of each comparison, and removing what an
   undone step left in its folder.
 
-**Checked on every step:** a file that it extends still begins with its old bytes. If they don't end
-with a newline, **the addition is joined to the last record,** and the log says so.
+**Checked on every step:** a file that it extends still begins with its old records, each one whole.

@@ -224,7 +224,7 @@ type Verdict = passed(Code) | failed(reason: Text)
 
 fn judge(exit: shell.Exit, highest_accepted: Code, outputs: [Output]) -> Verdict {
   spec is_undamaged = every output in outputs {
-    output.effect is :created(_) | :extended(_) | :joined(_)
+    output.effect is :created(_) | :extended(_) | :ended_and_extended(_)
   }
 
   claim every code: Code {
@@ -242,7 +242,7 @@ fn judge(exit: shell.Exit, highest_accepted: Code, outputs: [Output]) -> Verdict
 
   for output in outputs {
     match output.effect {
-      :created(_) | :extended(_) | :joined(_) => {}
+      :created(_) | :extended(_) | :ended_and_extended(_) => {}
       :overwritten => return :failed("it overwrote {output.file}, which it may only extend")
       :removed => return :failed("it didn't leave a file named {output.file}")
     }
@@ -263,9 +263,9 @@ fn describe(output: Output) -> Text {
   match output.effect {
     :created(count) => "a new {output.file} of {count.with_noun("record", "records")}"
     :extended(count) => "an addition of {count.with_noun("record", "records")} to {output.file}"
-    :joined(count) => {
+    :ended_and_extended(count) => {
       addition = "an addition of {count.with_noun("record", "records")} to {output.file}"
-      "{addition}, and a CHANGE to its last one, which had no newline"
+      "{addition}, after a newline was supplied for its last one"
     }
     :overwritten | :removed => "the damage to {output.file}"
   }

@@ -9,6 +9,7 @@ import ./jobs { Job, is_temporary }
 pub const work_folder = ".restart/work"
 
 const owner_only = 0o700  // All of a folder's rights for its owner, and none for anyone else.
+const owner_writes = 0o200
 
 pub data Workspace { data: read io.Folder, job: read Job }
 
@@ -20,9 +21,9 @@ pub data Output { file: Text, effect: Effect }
 pub type Effect =
   | created(records: Int)
   | extended(records: Int)
-  | joined(records: Int)  // It was extended, but the addition ran on from its last record.
-  | overwritten           // It was to be extended, but it no longer begins with its old records.
-  | removed               // It's no longer an ordinary file.
+  | ended_and_extended(records: Int)  // Its last record had no newline, so one was supplied first.
+  | overwritten  // It was to be extended, but it no longer begins with its old records.
+  | removed  // It's no longer an ordinary file.
 
 fn Workspace.job_folder(self) -> Text { "{work_folder}/{@job.name}" }
 
@@ -81,7 +82,7 @@ pub fn Workspace.prepare(self, history: [Outcome]) {
 // extends and that doesn't exist yet.
 fn Workspace.prepare_file(self, history: [Outcome], file: Text) {
   require history.size < @job.steps.size
-  claim never uses files except [files.read, io.Folder.copy_file, io.Folder.save]
+  claim never uses files except [files.read, io.Folder.copy_file, io.Folder.save, end_last_record]
 
   spec own_copy = @copy_of(history.size, file)
   spec is_extended = @job.steps[history.size].extends.has(file)
@@ -97,9 +98,12 @@ fn Workspace.prepare_file(self, history: [Outcome], file: Text) {
     to == own_copy and records.is_empty() and if is_extended { @is_absent(history, file) }
   }
 
+  claim before end_last_record(_, path) { is_extended and path == own_copy }
+
   step = @job.steps[history.size]
   if step.inputs().has(file) and @locate(history, file) is some(source) {
     @data.copy_file(source, @copy_of(history.size, file), durable: false)
+    if step.extends.has(file) { end_last_record(@data, @copy_of(history.size, file)) }
   } else if step.reads.has(file) {
     fail MissingInput { file }
   } else if step.creates.has(file) or step.extends.has(file) {
@@ -107,8 +111,26 @@ fn Workspace.prepare_file(self, history: [Outcome], file: Text) {
   }
 }
 
+// Supplies a missing final newline, so that what a command adds begins a record of its own.
+fn end_last_record(data: io.Folder, path: Str) {
+  if ends_mid_record(data.open(path)) { edit_copy(data, path, file => file.add("\n")) }
+}
+
+// Changes a step's copy of a file, even if it's read-only.
+fn edit_copy(data: io.Folder, path: Str, change: fn(io.File) fails io.Error) {
+  mode = file_details.metadata_of(data.open(path)).mode
+  file_details.set_metadata(data, path, mode: mode | owner_writes)
+  change(data.open_to_write(path, durable: false))
+  file_details.set_metadata(data, path, mode: mode)
+}
+
+fn ends_mid_record(file: io.File) -> Bool {
+  size = file.size()
+  size > 0 and file.read_exact(size - 1, 1) is not some(['\n'])
+}
+
 // Looks at what the next step has written, once its command has ended. The command may have locked
-// its own folder, so that's unlocked first.
+// its own folder, so that's unlocked first. A file that got a newline and no records is put back.
 pub fn Workspace.outputs(self, history: [Outcome]) -> List<Output> {
   _ = unlock(@data, @step_folder(history.size))
   step = @job.steps[history.size]
@@ -125,20 +147,15 @@ fn Workspace.effect_on(self, history: [Outcome], file: Text) -> Effect {
   if @job.steps[history.size].creates.has(file) { return :created(count_records(written, 0)) }
 
   source = @locate(history, file) else return :extended(count_records(written, 0))
-  old_size = shared_start(written, @data.open(source)) else return :overwritten
-  addition(written, old_size)
-}
+  start = @data.open(source)
+  old_size = shared_start(written, start) else return :overwritten
+  if not ends_mid_record(start) { return :extended(count_records(written, old_size)) }
+  if written.read_exact(old_size, 1) is some([byte]) and byte != '\n' { return :overwritten }
 
-// If the old last record had no newline, the first line of the addition is the rest of it.
-fn addition(file: io.File, old_size: Size) -> Effect {
-  lines = count_records(file, old_size)
-  if old_size == 0 { return :extended(lines) }
-
-  match file.read_exact(old_size - 1, 2) {
-    none | some(['\n', _]) => :extended(lines)
-    some([_, '\n']) => :extended(lines - 1)
-    else => :joined(lines - 1)
-  }
+  added = count_records(written, old_size + 1)
+  if added > 0 { return :ended_and_extended(added) }
+  edit_copy(@data, path, own_copy => own_copy.resize(old_size))
+  :extended(0)
 }
 
 // Returns the size of `start`, if the file begins with all of it.

@@ -53,29 +53,37 @@ test "an extended file has to keep its old records" {
   })
 }
 
-// Each true is a newline, and each false is a letter.
-fn text_of(marks: [Bool]) -> Text {
-  marks.map(mark => if mark { "\n" } else { "x" }).join("")
+test "a newline that was supplied has to stay, unless nothing is added" {
+  (contents, effect, kept) = each(
+    ("old\n", Effect.extended(0), "old"),
+    ("old", Effect.extended(0), "old"),
+    ("old\na\nb", Effect.ended_and_extended(2), "old\na\nb"),
+    ("old\n\n", Effect.ended_and_extended(1), "old\n\n"),
+    ("older\n", Effect.overwritten, "older\n"),
+  )
+
+  with_workspace("step A\nextends F", workspace => {
+    data = workspace.data
+    data.save("F", "old")
+    mode = each(0o644, 0o444)
+    file_details.set_metadata(data, "F", mode: mode)
+    workspace.prepare([])
+
+    path = workspace.copy_of(0, "F")
+    expect data.read_text(path) == "old\n" and data.read_text("F") == "old"
+    data.stage(path, contents, at: "NEW")
+    data.rename("NEW", path)
+    expect workspace.outputs([]) == [Output { file: "F", effect }] and data.read_text(path) == kept
+    expect file_details.metadata_in(data, path)?.mode == mode
+  })
 }
 
-test "a plain addition keeps every old record, and counts the new ones" (
-  start: List<Bool>,
-  added: List<Bool>,
-) {
-  before = text_of(start)
-  after = text_of(start + added)
-  with_workspace("step A\nextends F", workspace => {
-    workspace.data.save("F", before)
+test "a file that's only read, or read and created, is given no newline" {
+  with_workspace("step A\nreads F\n{each("", "creates F")}", workspace => {
+    workspace.data.save("F", "old")
     workspace.prepare([])
-    workspace.data.save(workspace.copy_of(0, "F"), after)
-
-    effect = workspace.outputs([])[0].effect
-    old_count = before.lines().size
-    if after.lines()[..old_count] == before.lines() {
-      expect effect == :extended(after.lines().size - old_count)
-    } else {
-      expect effect is not :extended(_)
-    }
+    _ = workspace.outputs([])
+    expect workspace.data.read_text(workspace.copy_of(0, "F")) == "old"
   })
 }
 
