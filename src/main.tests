@@ -91,6 +91,20 @@ test "a job finishes once a night" with scenarios {
   })
 }
 
+test "a deck with a different job of a finished job's name is refused" with scenarios {
+  with_deck("job POST\nstep ADD\nextends LEDGER\nrun add LEDGER bob", () => {
+    _ = run_night()
+    write_file("deck", "job POST\nstep ADD\nextends LEDGER\nrun add LEDGER cy")
+    expect run_command("deck data") == CommandResult {
+      exit_code: 2,
+      stderr: "restart: a different job named POST has already finished on night 1\n",
+    }
+
+    _ = run_night(options: "--night 7")
+    expect read_file("data/LEDGER") == "old\nbob\ncy\n"
+  })
+}
+
 test "a job that's given up changes nothing" with scenarios {
   (last_step, reason) = each(
     ("run exit 8", "T FAILS: it ended with code 8, and the highest it accepts is 0"),
