@@ -1,0 +1,95 @@
+// These tests run the real main on a data folder in which jobs have already finished.
+import io
+import server/scenarios { CommandResult, main_host, read_file, run_command, write_file }
+import ./fake_shell { Logbook }
+import ./main
+
+with Logbook = fake_shell.Entries {}
+
+fn on_a_machine(scene: fn()) {
+  scenarios.run(main.main, autostart: false, other_programs: _ => fake_shell.run(), scene)
+}
+
+fn run_deck(text: Str, night: Int = 1) -> CommandResult {
+  write_file("deck", text)
+  run_command("deck data --night {night}")
+}
+
+// This job is added to decks that should be refused, to show if any job starts.
+const witness = "job WITNESS\nstep S\nrun sign WITNESS S\n"
+
+fn expect_refusal(result: CommandResult, message: Str) {
+  expect result == CommandResult { exit_code: 2, stderr: "restart: {message}\n" }
+  expect Logbook.all().is_empty()
+}
+
+const post = """
+  job POST
+  restarts 1
+  step MAKE
+  creates F TEMP.T
+  accepts 4
+  time 90s
+  step ADD
+  skip if MAKE > 0
+  reads F
+  extends LEDGER
+  deletes OLD
+  run add LEDGER post
+  """
+
+test "a finished job is different if any one of its statements is" with scenarios {
+  (before, after) = each(
+    ("restarts 1", "restarts 3"),
+    ("restarts 1", ""),
+    ("step ADD", "step PUT"),
+    ("step ADD", "step IDLE\nstep ADD"),
+    ("F TEMP.T", "F TEMP.U"),
+    ("F TEMP.T", "TEMP.T F"),
+    ("accepts 4", "accepts 5"),
+    ("accepts 4\ntime 90s", "time 90s\naccepts 4"),
+    ("time 90s", "time 91s"),
+    ("MAKE > 0", "MAKE >= 0"),
+    ("reads F", "reads G"),
+    ("reads F", "reads F\naccepts 0"),
+    ("extends LEDGER", "creates LEDGER"),
+    ("deletes OLD", ""),
+    ("LEDGER post", "LEDGER  post"),
+    ("LEDGER post", "LEDGER post # soon"),
+    ("LEDGER post", "LEDGER post\nstep LAST"),
+  )
+
+  on_a_machine(() => {
+    expect run_deck(post).exit_code == 0
+    edited = post.replace(before, after)
+    message = "a different job named POST has already finished on night 1"
+    expect_refusal(run_deck(witness + edited), message)
+    expect run_deck(post).stdout.contains("POST: finished earlier")
+    expect run_deck(edited, night: 2).stdout.contains("the job starts")
+  })
+}
+
+test "a finished job is the same however it's laid out, and wherever it is" with scenarios {
+  layout = each("\n\n", "\n# a comment\n", "\n\t  ", " \r\n")
+  text = post.replace("\n", layout).replace("F TEMP.T", each("F TEMP.T", " F\tTEMP.T"))
+  on_a_machine(() => {
+    expect run_deck("{post}\njob NEXT").exit_code == 0
+    result = run_deck(each(text, witness + text, "{text}\n{witness}"))
+    expect result.exit_code == 0 and result.stdout.contains("POST: finished earlier")
+    expect read_file("data/LEDGER") == "post\n"
+  })
+}
+
+test "a job that the old program recorded as finished counts as unchanged" with scenarios {
+  place = each("finished", "ready")
+  on_a_machine(() => {
+    main_host().run_function(() => {
+      for part in ["put", "remove"] {
+        io.make_folders("data/.restart/{place}/1.POST/{part}") catch e { panic("{e}") }
+      }
+    })
+
+    result = run_deck(post)
+    expect result.exit_code == 0 and result.stdout.contains("POST: finished earlier")
+  })
+}
