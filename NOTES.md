@@ -20,9 +20,6 @@ SPEC.md is a short brief. These are the choices that its owner is likeliest to w
   and **their edits are lost without a word** if a running job goes on to save that file. An edit
   during a step that extends the file fails that step instead, as if the step had overwritten it. A
   job could be given up if its files have changed since it began.
-- **When is a job the same job?** Finished jobs are remembered by night and name, in `.restart` in
-  the data folder. So one that's edited after it has finished, or **has the same name in another
-  deck, isn't run** that night, and the exit code is still 0. Such a deck could be refused.
 - **May an earlier night be run after a later one?** Yes, and its unfinished jobs then replace the
   files that the later night made. That could be refused too.
 
@@ -37,6 +34,7 @@ SPEC.md is a short brief. These are the choices that its owner is likeliest to w
 5. A job's changes to permanent files are kept in full or not at all.
 6. The final log explains every wait, skip and restart choice.
 7. Extending a file keeps each old record whole, and adds each new one once.
+8. A refused run starts no job.
 
 ## Other rules that a user would notice
 - A name is a capital followed by up to 43 capitals, digits, dots, underscores or hyphens.
@@ -62,6 +60,9 @@ SPEC.md is a short brief. These are the choices that its owner is likeliest to w
 - A job that was given up, stopped or killed begins at its first step in the next run, with a fresh
   count of restarts.
 - Ctrl-C, SIGTERM and SIGHUP stop the jobs and print the log. A run that's killed prints none.
+- Finished jobs are remembered by night and name, in `.restart` in the data folder. A job's statements
+  are compared word for word and in order, so even `accepts 0` makes it different. The spaces between
+  words only count in a command. A job that an earlier version recorded counts as unchanged.
 - A second run on the same data folder is refused.
 - A job waits for as long as a step with no time limit runs.
 - The log has the last 8 KiB of what each command prints.

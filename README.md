@@ -21,8 +21,11 @@ A job finishes once a night. After mending a job, or after a crash, give the sam
 run just the jobs that are left. For the next night, add `--night 2`. `--initiators N` sets how many
 jobs may run at once, which is otherwise 32.
 
-It exits with 0 if every job has finished, 1 if some haven't, 2 if it couldn't start, and 3 if it
-couldn't save a job's changes or print the log.
+A run is refused, and starts no job, if its deck has a job whose name has finished on that night with
+other statements. Comments, blank lines, indentation and the job's place in the deck don't count.
+
+It exits with 0 if every job has finished, 1 if some haven't, 2 if it was refused or couldn't
+start, and 3 if it couldn't save a job's changes or print the log.
 
 ## The deck
 Each line is one statement. Indentation is free, and a line that begins with `#` is a comment. Names
@@ -87,6 +90,8 @@ read from the deck, and trust the disk to do what it's asked. None of them is ab
   all of them are drafted and synced. Saving replaces and removes whole files, so repeating it can't
   add to one.
 - No job starts until the run has taken the folder's lock and applied each save that it finds ready.
+- After that it looks for a reason to refuse the run. If it finds one, it starts no job and exits
+  with 2. Finding the reasons is only tested.
 
 That the pieces add up to the right bytes on the disk is only tested. So is that no record is added
 twice, and that a job is saved in full or not at all, through a kill, a power cut or a disk failure.

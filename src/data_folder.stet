@@ -4,8 +4,11 @@
 // folder `remove` that names the files to delete. Renaming the draft into `ready` is the moment
 // that the job counts as finished. Its changes are then applied, by this run or the next, and the
 // emptied draft moves to `finished`, where it keeps the job from being run twice in one night.
+// It also has a file `fingerprint`, which tells the job from another of the same name.
+import codec
 import file_details
 import io
+import sha256
 import ./history { Outcome, current_version }
 import ./jobs { Job, is_temporary }
 import ./workspace { Workspace, discard, work_folder }
@@ -45,6 +48,28 @@ pub fn has_finished(data: io.Folder, night: Night, job: Job) -> Bool {
   data.exists("{finished_folder}/{draft_name(night, job)}")
 }
 
+// A digest stands for the statements, since a deck may be more private than the data folder.
+fn fingerprint(job: Job) -> Text { codec.hex(sha256.sha256(job.statements.join("\n"))) }
+
+// Whether a different job of this name has finished on this night. Earlier versions of this program
+// saved no fingerprint, so their jobs count as unchanged.
+fn is_name_taken(data: io.Folder, night: Night, job: Job) -> Bool {
+  path = "{finished_folder}/{draft_name(night, job)}/fingerprint"
+  saved = data.read_text(path) catch io.Error { reason: :missing, .. } { return false }
+  saved != fingerprint(job)
+}
+
+// Says why these jobs mustn't be run on this night, if there's a reason. `recover` has to come
+// first.
+pub fn refusal(data: io.Folder, night: Night, jobs: [Job]) -> Text? {
+  names = jobs.filter(job => is_name_taken(data, night, job)).map(job => copy job.name)
+  match names {
+    [] => none
+    [name] => "a different job named {name} has already finished on night {night}"
+    else => "different jobs named {names.join(", ")} have already finished on night {night}"
+  }
+}
+
 // Gathers the changes of a job whose steps are all done. This changes no permanent file.
 pub fn draft(workspace: Workspace, history: [Outcome]) {
   require history.size <= workspace.job.steps.size
@@ -66,6 +91,7 @@ pub fn draft(workspace: Workspace, history: [Outcome]) {
   folder = workspace.draft_folder()
   data.make_folders("{folder}/put", durable: false)
   data.make_folders("{folder}/remove", durable: false)
+  data.save("{folder}/fingerprint", fingerprint(workspace.job), durable: false)
   files = workspace.job.files().filter(file => not is_temporary(file))
   for at, file in files {
     invariant every done in files[..at] { draft_file(file: done) returned _ }

@@ -16,12 +16,20 @@ pub fn parse(text: Str) -> List<Job> {
     keyword = statement.words().first() else continue
     if keyword.starts_with("#") { continue }
 
-    add_statement(edit deck, keyword, statement.trim_prefix(keyword).trim()) catch e {
+    operands = statement.trim_prefix(keyword).trim()
+    add_statement(edit deck, keyword, operands) catch e {
       fail InvalidDeck { line_number: index + 1, problem: e.problem }
     }
+
+    deck[deck.size - 1].statements.push(without_layout(keyword, operands))
   }
 
   deck
+}
+
+// The spaces between words only matter to the shell.
+fn without_layout(keyword: Str, operands: Str) -> Text {
+  if keyword == "run" { "run {operands}" } else { "{keyword} {operands.words().list().join(" ")}" }
 }
 
 fn mistake(problem: Str) -> Mistake { Mistake { problem } }

@@ -35,7 +35,12 @@ test "reads every statement" {
     deletes: ["TEMP.HOURS"],
   }
 
-  expected = [Job { name: "PAY", max_restarts: 1, steps: [check, post] }, Job { name: "IDLE" }]
+  lines = sample.lines()[1..].map(line => Text(line.trim())).filter(line => not line.is_empty())
+  expected = [
+    Job { name: "PAY", max_restarts: 1, steps: [check, post], statements: lines[..lines.size - 1] },
+    Job { name: "IDLE", statements: ["job IDLE"] },
+  ]
+
   expect parse(sample) == expected
   expect parse("\u{feff}" + sample.replace("\n", "\r\n").replace("    ", "\t")) == expected
 }

@@ -3,7 +3,13 @@
 // A step's result code, which is its command's exit code.
 pub type Code = Int where 0 <= it <= 255
 
-pub data Job { name: Text, max_restarts: Size = 2, steps: List<Step> = [] }
+// `statements` has the deck's lines for the job, without their layout. They say which job it is.
+pub data Job {
+  name: Text,
+  max_restarts: Size = 2,
+  steps: List<Step> = [],
+  statements: List<Text> = [],
+}
 
 pub data Step {
   name: Text,

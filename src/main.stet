@@ -39,6 +39,14 @@ fn run(options: Options) -> u8 {
   claim before data_folder.recover(_) { io.Folder.lock returned _ }
   claim before night.run(_, _) { data_folder.recover returned _ }
 
+  // A refused run starts no job, and a save that was completed just now counts toward a refusal.
+  claim before data_folder.refusal(_, _, _) { data_folder.recover returned _ }
+  claim before night.run(shift, jobs) {
+    data_folder.refusal(night: shift.night, jobs: jobs) returned none
+  }
+
+  claim if data_folder.refusal returned some(_) { succeeds and result == 2 }
+
   jobs = deck.parse(io.read_text(options.deck.path())) catch deck.InvalidDeck(e) {
     return report_error(exit_not_started, "line {e.line_number} of the deck: {e.problem}")
   }
@@ -49,6 +57,10 @@ fn run(options: Options) -> u8 {
   }
 
   data_folder.recover(data)
+  if data_folder.refusal(data, options.night, jobs) is some(reason) {
+    return report_error(exit_not_started, reason)
+  }
+
   shift = Shift {
     data,
     data_path: options.data.path(),

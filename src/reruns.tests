@@ -55,7 +55,7 @@ test "a finished job is different if any one of its statements is" with scenario
     ("extends LEDGER", "creates LEDGER"),
     ("deletes OLD", ""),
     ("LEDGER post", "LEDGER  post"),
-    ("LEDGER post", "LEDGER post # soon"),
+    ("LEDGER post", "LEDGER post; say #soon"),
     ("LEDGER post", "LEDGER post\nstep LAST"),
   )
 
@@ -77,6 +77,14 @@ test "a finished job is the same however it's laid out, and wherever it is" with
     result = run_deck(each(text, witness + text, "{text}\n{witness}"))
     expect result.exit_code == 0 and result.stdout.contains("POST: finished earlier")
     expect read_file("data/LEDGER") == "post\n"
+  })
+}
+
+test "a refusal names each job that's different" with scenarios {
+  on_a_machine(() => {
+    expect run_deck("job A\njob B\njob C").exit_code == 0
+    result = run_deck("job A\nstep S\njob B\njob C\nstep S\n{witness}")
+    expect_refusal(result, "different jobs named A, C have already finished on night 1")
   })
 }
 
