@@ -23,6 +23,10 @@ fn expect_refusal(result: CommandResult, message: Str) {
   expect Logbook.all().is_empty()
 }
 
+fn too_early(latest: Int) -> Text {
+  "a job has finished on night {latest} in that data folder, so no earlier night can be run"
+}
+
 const post = """
   job POST
   restarts 1
@@ -99,5 +103,18 @@ test "a job that the old program recorded as finished counts as unchanged" with 
 
     result = run_deck(post)
     expect result.exit_code == 0 and result.stdout.contains("POST: finished earlier")
+  })
+}
+
+test "forgetting --night doesn't run the first night's jobs over the second's files"
+    with scenarios {
+  report = "job REPORT\nstep S\ncreates TOTALS\nrun add TOTALS"
+  on_a_machine(() => {
+    expect run_deck("{report} monday; exit 1").exit_code == 1
+    expect run_deck("{report} tuesday", night: 2).exit_code == 0
+
+    write_file("deck", "{witness}{report} monday")
+    expect_refusal(run_command("deck data"), too_early(latest: 2))
+    expect read_file("data/TOTALS") == "tuesday\n"
   })
 }
