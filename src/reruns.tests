@@ -1,5 +1,6 @@
 // These tests run the real main on a data folder in which jobs have already finished.
 import io
+import sim
 import server/scenarios { CommandResult, main_host, read_file, run_command, write_file }
 import ./fake_shell { Logbook }
 import ./main
@@ -116,5 +117,64 @@ test "forgetting --night doesn't run the first night's jobs over the second's fi
     write_file("deck", "{witness}{report} monday")
     expect_refusal(run_command("deck data"), too_early(latest: 2))
     expect read_file("data/TOTALS") == "tuesday\n"
+  })
+}
+
+type Choice = Int where 0 <= it <= 3
+
+// A run of a deck with one job, which adds its night to LEDGER if it passes.
+data Submission { night: Choice, is_second_job: Bool, is_edited: Bool, passes: Bool }
+
+// These are in another order as text.
+const nights: List<Int> = [1, 2, 9, 10]
+
+test "whatever is run in whatever order, no night's work lands on a later one's" (
+  submissions: [Submission; 6],
+) with scenarios {
+  on_a_machine(() => {
+    var finished = Map<(Int, Text), Text>(), latest = 0, ledger = ""
+    for submission in submissions {
+      night = nights[submission.night]
+      name: Text = if submission.is_second_job { "B.99" } else { "A" }
+      command = "add LEDGER {night}; say {submission.is_edited}; exit {if submission.passes { 0 } else { 1 }}"
+      result = run_deck("job {name}\nstep S\nextends LEDGER\nrun {command}", night)
+      if night < latest {
+        expect_refusal(result, too_early(latest))
+      } else if finished.get((night, name)) is some(saved) {
+        expect result.exit_code == if saved == command { 0 } else { 2 }
+      } else if submission.passes {
+        expect result.exit_code == 0
+        finished[(night, name)] = command
+        latest = night
+        ledger.add("{night}\n")
+      } else {
+        expect result.exit_code == 1
+      }
+
+      expect (read_file("data/LEDGER") else "") == ledger
+    }
+  })
+}
+
+test "a refusal completes what a killed run was saving, and counts that job" with scenarios {
+  last_operation = 300
+  operation = each(1..=last_operation)
+  (night, message) =
+    each((1, too_early(latest: 2)), (2, "a different job named A has already finished on night 2"))
+
+  on_a_machine(() => {
+    write_file("deck", "job A\nstep S\ncreates F G")
+    (_, killed) = sim.pause_at_file_operation(
+      operation,
+      1m,
+      () => run_command("deck data --night 2"),
+      process => sim.kill(process),
+    )
+
+    if operation == last_operation { expect killed is none }  // So every moment was tried.
+    result = run_deck("job A\nstep S\nrun sign A S", night)
+    is_saved = read_file("data/F") is not none
+    expect (read_file("data/G") is not none) == is_saved
+    if is_saved { expect_refusal(result, message) } else { expect result.exit_code == 0 }
   })
 }
