@@ -20,8 +20,6 @@ SPEC.md is a short brief. These are the choices that its owner is likeliest to w
   and **their edits are lost without a word** if a running job goes on to save that file. An edit
   during a step that extends the file fails that step instead, as if the step had overwritten it. A
   job could be given up if its files have changed since it began.
-- **May an earlier night be run after a later one?** Yes, and its unfinished jobs then replace the
-  files that the later night made. That could be refused too.
 
 ## Rules that must always hold
 1. A restart never begins at a step whose temporary inputs are gone, nor at one that leads to such

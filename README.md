@@ -21,8 +21,11 @@ A job finishes once a night. After mending a job, or after a crash, give the sam
 run just the jobs that are left. For the next night, add `--night 2`. `--initiators N` sets how many
 jobs may run at once, which is otherwise 32.
 
-A run is refused, and starts no job, if its deck has a job whose name has finished on that night with
-other statements. Comments, blank lines, indentation and the job's place in the deck don't count.
+A run is refused, and starts no job, for the first of these reasons that holds. It still completes
+what a killed run was saving, and counts that job as finished.
+- A job has finished on a later night in that data folder.
+- The deck has a job whose name has finished on that night with other statements. Comments, blank
+  lines, indentation and the job's place in the deck don't count.
 
 It exits with 0 if every job has finished, 1 if some haven't, 2 if it was refused or couldn't
 start, and 3 if it couldn't save a job's changes or print the log.

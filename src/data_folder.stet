@@ -48,6 +48,11 @@ pub fn has_finished(data: io.Folder, night: Night, job: Job) -> Bool {
   data.exists("{finished_folder}/{draft_name(night, job)}")
 }
 
+// The latest night on which a job has finished. Other programs may have left names there too.
+fn latest_night(data: io.Folder) -> Int? {
+  data.list_names(finished_folder).filter_map(name => name.cut('.').0.to_int()).max()
+}
+
 // A digest stands for the statements, since a deck may be more private than the data folder.
 fn fingerprint(job: Job) -> Text { codec.hex(sha256.sha256(job.statements.join("\n"))) }
 
@@ -62,6 +67,10 @@ fn is_name_taken(data: io.Folder, night: Night, job: Job) -> Bool {
 // Says why these jobs mustn't be run on this night, if there's a reason. `recover` has to come
 // first.
 pub fn refusal(data: io.Folder, night: Night, jobs: [Job]) -> Text? {
+  if latest_night(data) is some(latest) and latest > night {
+    return "a job has finished on night {latest} in that data folder, so no earlier night can be run"
+  }
+
   names = jobs.filter(job => is_name_taken(data, night, job)).map(job => copy job.name)
   match names {
     [] => none
