@@ -1,5 +1,8 @@
 // These tests run the real main, and change its data folder behind its back.
-import server/scenarios { read_file, start_command, wait, write_file }
+import file_details
+import io
+import sim
+import server/scenarios { main_host, read_file, run_command, start_command, wait, write_file }
 import ./fake_shell
 import ./main
 
@@ -26,5 +29,139 @@ test "a line that's added by hand while a job runs isn't lost" with scenarios {
 
     expect start_command("deck data").wait_for_exit(2m) == 0
     expect read_file("data/LEDGER") == "ann\ndee\nbob\n"
+  })
+}
+
+table HandEdit | verb: Str | before: Str? | after: Str? {
+  added_to     | "edited"  | "ann\n"      | "ann\ndee\n"
+  corrected    | "edited"  | "ann\n"      | "amy\n"
+  emptied      | "edited"  | "ann\n"      | ""
+  made         | "made"    | none         | "dee\n"
+  removed      | "removed" | "ann\n"      | none
+}
+
+fn set_ledger(contents: Str?) {
+  main_host().run_function(() => {
+    {
+      if contents is some(text) {
+        file = io.open_to_write("data/LEDGER")
+        file.resize(0)
+        file.add(text)
+      } else {
+        io.remove("data/LEDGER")
+      }
+    } catch e {
+      panic("{e}")
+    }
+  })
+}
+
+// Each step takes a minute, and `uses` are the statements of the second.
+fn three_steps(uses: Str, then: Str = "exit 0") -> Text {
+  """
+    job A
+    step BEFORE
+      creates REPORT
+      run sleep 60
+    step USE
+      {uses}
+      run sleep 60; {then}
+    step AFTER
+      run sleep 60
+    """
+}
+
+// Makes the edit at some time in the night, and returns the exit code and the log.
+fn run_with_edit(change: HandEdit, at: Duration) -> (Int?, Text) {
+  set_ledger(change.before)
+  process = start_command("deck data")
+  wait(at)
+  set_ledger(change.after)
+  (process.wait_for_exit(10m), process.stdout())
+}
+
+test "no job saves over a change from outside, and no step is blamed for one" with scenarios {
+  change = each(HandEdit.all)
+  reads = if change.before is none { "" } else { each("", "reads LEDGER\n") }
+  uses = "{reads}{each("creates", "extends", "deletes")} LEDGER"
+  at = each(30s, 90s, 150s)
+
+  // The step may well fail because of what it was given.
+  with_deck(
+    three_steps(uses, then: if at < 2m { each("exit 0", "exit 8") } else { "exit 0" }),
+    () => {
+      (exit_code, log) = run_with_edit(change, at)
+      expect read_file("data/LEDGER") == change.after and read_file("data/REPORT") is none
+      expect exit_code == 1 and not log.contains("FAILS")
+      expect log.contains("given up: LEDGER has been {change.verb} from outside")
+    },
+  )
+}
+
+test "a step that fails after such a change isn't blamed, even if the file isn't its own"
+    with scenarios {
+  failing = "step FAIL\nrun sleep 60; exit 8"
+  posting = "step ADD\nextends LEDGER"
+  with_deck(each("job A\n{failing}\n{posting}", "job A\n{posting}\n{failing}"), () => {
+    (exit_code, log) = run_with_edit(:added_to, 30s)
+    expect exit_code == 1 and log.contains("given up: LEDGER has") and not log.contains("FAILS")
+  })
+}
+
+test "a change to a file that the job leaves alone gives no job up" with scenarios {
+  change = each(HandEdit.all)
+  (uses, at) = each(
+    ("creates OTHER", 30s),
+    ("skip if BEFORE = 0\nextends LEDGER", 30s),
+    ("skip if BEFORE = 0\ndeletes LEDGER", 90s),
+    (if change.before is none { "" } else { "reads LEDGER" }, 90s),
+  )
+
+  with_deck(three_steps(uses), () => {
+    expect run_with_edit(change, at).0 == 0
+    expect read_file("data/LEDGER") == change.after and read_file("data/REPORT") == ""
+  })
+}
+
+test "a chmod from outside isn't an edit, and is kept" with scenarios {
+  with_deck(three_steps("extends LEDGER", then: "add LEDGER bob"), () => {
+    process = start_command("deck data")
+    wait(90s)
+    main_host().run_function(() => {
+      file_details.chmod("data/LEDGER", 0o600) catch e { panic("{e}") }
+    })
+
+    expect process.wait_for_exit(10m) == 0 and read_file("data/LEDGER") == "ann\nbob\n"
+    expect main_host().run_function(() => {
+      (file_details.metadata("data/LEDGER", false) catch e { panic("{e}") })?.mode
+    }) == 0o600
+  })
+}
+
+fn is_being_saved() -> Bool {
+  paths = main_host().edit_disk(disk => disk.files.keys())
+  paths.any(path => path.ends_with("/put/LEDGER"))
+}
+
+test "an edit at any moment until the job's changes are being saved is kept" with scenarios {
+  last_operation = 400
+  operation = each(1..=last_operation)
+  with_deck("job A\nstep S\nextends LEDGER\nrun add LEDGER bob", () => {
+    (result, was_too_late) = sim.pause_at_file_operation(
+      operation,
+      1m,
+      () => run_command("deck data"),
+      _ => {
+        write_file("data/LEDGER", "dee\n{read_file("data/LEDGER") else ""}")
+        is_being_saved()
+      },
+    )
+
+    if operation == last_operation { expect was_too_late is none }  // So every moment was tried.
+    expect not result.stdout.contains("FAILS")
+    if was_too_late == false {
+      kept = if result.exit_code == 0 { "dee\nann\nbob\n" } else { "dee\nann\n" }
+      expect read_file("data/LEDGER") == kept
+    }
   })
 }
