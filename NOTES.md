@@ -16,10 +16,6 @@ SPEC.md is a short brief. These are the choices that its owner is likeliest to w
 - **Do later jobs run after one is given up?** Not those that share a file with it which either of
   them changes, since they'd see stale data or spoil its rerun. But if both only extend the file,
   the later one goes ahead, so that one trainee's mistake doesn't stop the whole class.
-- **Should a job notice that another program has edited its file?** Other programs aren't kept out,
-  and **their edits are lost without a word** if a running job goes on to save that file. An edit
-  during a step that extends the file fails that step instead, as if the step had overwritten it. A
-  job could be given up if its files have changed since it began.
 
 ## Rules that must always hold
 1. A restart never begins at a step whose temporary inputs are gone, nor at one that leads to such
@@ -51,6 +47,9 @@ SPEC.md is a short brief. These are the choices that its owner is likeliest to w
 - A step that both reads and creates a file gets its old records, and may rewrite them.
 - Changes to a file that a step only reads are dropped. So are files that it doesn't declare, which
   the log names.
+- A job looks for changes from outside when a step ends: at that step's files, or at all of them if it
+  failed. So a step that fails after such a change isn't reported or restarted. A file counts if a
+  kept step has changed it, or one that can't be skipped will. A `chmod` or `chown` isn't a change.
 - Only the user who runs a night can look into its steps' folders, or clear them after a kill.
 - A restart also takes back the deletions of the steps that it repeats.
 - A job holds all of its files from start to end, even those of steps that turn out to be skipped.

@@ -65,6 +65,18 @@ folder isn't undone or kept apart from other jobs.
 - **Jobs that share a permanent file take turns** in the deck's order, unless both only read it.
 - **Permanent files change only when a job finishes.** One that's given up leaves them as they
   were. Later jobs that would have waited for it are held, unless both only extend the shared files.
+- **A job doesn't save over a change from outside.** If a file that it would replace or delete has
+  been edited, made or removed since it started, it's given up, and the log names the file.
+
+Noticing such a change has limits, since other programs aren't locked out:
+- The last look is just before the job's changes are saved. A change after that is lost, and so is
+  one **between a kill in mid-save and the next run,** which completes the save. Run the night again
+  before you edit by hand.
+- It goes by a file's identity, size and times, and not by its bytes. So a `touch` counts as an edit.
+  An edit that keeps the size can be missed if it comes within a tick of the disk's clock of the one
+  before (2 s on FAT), is made through a memory mapping, or puts the time back along with a `chmod`.
+- A file that's made and removed again between two looks isn't noticed. Nor is an editor that has a
+  file open, and saves over the job's changes later.
 
 ## What's proved, and what's tested
 The proofs hold for every job and every history of result codes. They take the jobs as they were
@@ -113,6 +125,10 @@ twice, and that a job is saved in full or not at all, through a kill, a power cu
 
 That a waiting job is woken, that the scheduler is given the `--initiators` limit and told of jobs
 that finished in an earlier run, and that no process outlives its step, are only tested.
+
+**Changes from outside.** It's proved that a job's files are watched from before its first step, and
+that it's only saved if a look at them after its draft has found nothing. What a look finds is only
+tested.
 
 **Only tested:**
 - **The final log.** Drawn nights, which use up restarts and give repeated steps other codes, are

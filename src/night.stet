@@ -9,6 +9,7 @@ import ./footprint { Clash }
 import ./job_log { JobLog }
 import ./jobs { Job }
 import ./runner { GivenUp }
+import ./watch { ChangedOutside, Watch }
 import ./workspace { Workspace }
 
 shared port Schedule = Board { try_start, end, has_ended, has_free_initiator }
@@ -143,15 +144,28 @@ fn run_job(shift: Shift, job: Job, edit log: JobLog) -> Ending {
       and data_folder.commit never called
   }
 
+  // Its files are watched from before its first step, and pass a last look once the draft is done.
+  claim before Watch.begin(_) { runner.run_steps never called }
+  claim before data_folder.commit(_, _) {
+    after data_folder.draft(_, history) returned _ { Watch.check_all(history: history) returned _ }
+  }
+
   workspace = Workspace { data: shift.data, job }
   log.note("the job starts")
+  var aftermath = "its permanent files are as they were before it started"
   problem: Text? = {
-    history = runner.run_steps(workspace, shift.data_path, edit log)
+    watch = in_background(() => Watch.begin(workspace))
+    history = runner.run_steps(workspace, watch, shift.data_path, edit log)
     in_background(() => data_folder.draft(workspace, history))
+    in_background(() => watch.check_all(workspace, history))
     none
   } catch e {
     match e {
       GivenUp(given_up) => given_up.reason
+      ChangedOutside(outside) => {
+        aftermath = "none of its changes are saved"
+        "{outside.changes.join(" and ")} from outside since the job started"
+      }
       io.Error(error) => "{error}"
       cores.Interrupted(_) => "the run was stopped"
     }
@@ -168,9 +182,7 @@ fn run_job(shift: Shift, job: Job, edit log: JobLog) -> Ending {
     :finished
   }
 
-  if not ending.is_finished {
-    log.detail("its permanent files are as they were before it started")
-  }
+  if not ending.is_finished { log.detail(aftermath) }
 
   as_cleanup(() => in_background(() => workspace.clear())) catch e {
     log.detail("its work files weren't removed: {e}")

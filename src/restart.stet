@@ -220,7 +220,7 @@ fn lost_writer(job: Job, kept: [Outcome], reader: Size, file: Text) -> Size? {
   writer
 }
 
-fn is_sure_to_run(job: Job, step: Step, kept: [Outcome]) -> Bool {
+pub fn is_sure_to_run(job: Job, step: Step, kept: [Outcome]) -> Bool {
   claim result == cannot_be_skipped(job, step, kept)
 
   step.skip_if.all(condition => is_settled(job, condition, kept))

@@ -8,6 +8,7 @@ import ./job_log { JobLog }
 import ./jobs { Code, Condition, Job, is_temporary }
 import ./restart { Obstacle }
 import ./shell
+import ./watch { Watch }
 import ./workspace { MissingInput, Output, Workspace }
 
 // Why a job can't finish.
@@ -24,9 +25,14 @@ type Progress {
 
 // Runs the job in its workspace, and returns the outcome of every step. `data_path` is the path of
 // the workspace's data folder.
-pub fn run_steps(workspace: Workspace, data_path: Path, edit log: JobLog) -> List<Outcome> {
+pub fn run_steps(
+  workspace: Workspace,
+  watch: Watch,
+  data_path: Path,
+  edit log: JobLog,
+) -> List<Outcome> {
   // However often the job has been restarted, no step is run that needs a lost file.
-  claim before run_step(_, _, progress, _) {
+  claim before run_step(_, _, _, progress, _) {
     not restart.needs_a_file_from_before(workspace.job, progress.history, progress.restarted_at)
   }
 
@@ -58,7 +64,7 @@ pub fn run_steps(workspace: Workspace, data_path: Path, edit log: JobLog) -> Lis
     }
 
     proof restart.a_safe_start_stays_safe(job, progress.history, progress.restarted_at)
-    match run_step(workspace, data_path, edit progress, edit log) {
+    match run_step(workspace, watch, data_path, edit progress, edit log) {
       :passed(code) => {
         log.note("{step.name} ends with code {code}")
         at = progress.history.size
@@ -77,6 +83,7 @@ pub fn run_steps(workspace: Workspace, data_path: Path, edit log: JobLog) -> Lis
 
 fn run_step(
   workspace: Workspace,
+  watch: Watch,
   data_path: Path,
   edit progress: Progress,
   edit log: JobLog,
@@ -96,6 +103,7 @@ fn run_step(
 
   // A restart wouldn't help, since no step that ran has made the file.
   in_background(() => workspace.prepare(progress.history)) catch MissingInput(missing) {
+    in_background(() => watch.check_all(workspace, progress.history))
     fail GivenUp { reason: "{step.name} reads {missing.file}, which doesn't exist" }
   }
 
@@ -105,7 +113,16 @@ fn run_step(
   // A command that was stopped from outside hasn't failed, so it mustn't be restarted.
   if tasks.is_canceled() { fail GivenUp { reason: "the run was stopped" } }
   progress.outputs.push(in_background(() => workspace.outputs(progress.history)))
-  judge(exit, step.highest_accepted, progress.outputs[at])
+  verdict = judge(exit, step.highest_accepted, progress.outputs[at])
+
+  // A change from outside can spoil what was seen of the step's files, and no step is blamed for
+  // one.
+  in_background(() => match verdict {
+    :passed(_) => watch.check(workspace, progress.history, step.files())
+    :failed(_) => watch.check_all(workspace, progress.history)
+  })
+
+  verdict
 }
 
 // After a failure, undoes the job as far as its latest safe step.

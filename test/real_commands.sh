@@ -95,3 +95,24 @@ job GO
 END
 expect_exit 0 linked
 ls -l data/KEY | grep -q '^-rw-------'
+
+# Two jobs' files are edited by hand as they run. One edit keeps the size, and puts the time back.
+export DATA="$PWD/data"
+echo 'ann 20' > data/RATES
+cat > edited <<'END'
+job POST
+  step ADD
+    extends LEDGER
+    run echo 'eve 2' >> LEDGER
+  step MEANWHILE
+    run echo 'fay 3' >> "$DATA/LEDGER"
+job RAISE
+  step S
+    creates RATES
+    run sleep 0.1; touch -r "$DATA/RATES" RATES; echo 'ann 25' > "$DATA/RATES"; touch -r RATES "$DATA/RATES"
+END
+expect_exit 1 edited
+expect_log 'given up: LEDGER has been edited from outside'
+expect_log 'given up: RATES has been edited from outside'
+expect_file LEDGER 'ann 800\nbob 700\ncal 760\ndee 1\nfay 3\n'
+expect_file RATES 'ann 25\n'

@@ -1,0 +1,77 @@
+// Notices when a file that a job would replace or delete is changed from outside. Other jobs can't
+// be the cause, since the job holds its files from start to end.
+import file_details
+import io
+import unix
+import ./history { Outcome, current_version }
+import ./jobs { Job, is_temporary }
+import ./restart
+import ./workspace { Workspace }
+
+// How each permanent file that a step changes was, when the job started.
+pub type Watch { at_start: Map<Text, Sighting> }
+
+data Sighting { metadata: unix.Metadata? }
+
+// Each of `changes` is a clause, such as "LEDGER has been edited".
+pub data ChangedOutside { changes: List<Text> }
+
+pub fn Watch.begin(workspace: Workspace) -> Watch {
+  var at_start = Map<Text, Sighting>()
+  for step in workspace.job.steps {
+    for file in step.creates + step.extends + step.deletes {
+      if not is_temporary(file) and not at_start.has(file) {
+        at_start[file] = look_at(workspace.data, file)
+      }
+    }
+  }
+
+  Watch { at_start }
+}
+
+fn look_at(data: io.Folder, file: Str) -> Sighting {
+  Sighting { metadata: file_details.metadata_in(data, file) }
+}
+
+// Fails if any of these files has been changed from outside, and the job would save over that.
+pub fn Watch.check(self, workspace: Workspace, history: [Outcome], files: [Text]) {
+  var changes = List<Text>()
+  for file in files {
+    before = @at_start.get(file) else continue
+    verb = change_between(before, look_at(workspace.data, file)) else continue
+    if would_change(workspace.job, history, file) { changes.push("{file} has been {verb}") }
+  }
+
+  if not changes.is_empty() { fail ChangedOutside { changes } }
+}
+
+pub fn Watch.check_all(self, workspace: Workspace, history: [Outcome]) {
+  @check(workspace, history, @at_start.keys())
+}
+
+// A step that may yet be skipped doesn't count until it runs.
+fn would_change(job: Job, history: [Outcome], file: Text) -> Bool {
+  current_version(job, history, file) is not :original or job.steps[history.size..].any(step => {
+    step.changes(file) and restart.is_sure_to_run(job, step, history)
+  })
+}
+
+fn change_between(before: Sighting, after: Sighting) -> Str? {
+  match (before.metadata, after.metadata) {
+    (none, none) => none
+    (none, some(_)) => "made"
+    (some(_), none) => "removed"
+    (some(first), some(second)) => if is_edited(first, second) { "edited" } else { none }
+  }
+}
+
+fn is_edited(before: unix.Metadata, after: unix.Metadata) -> Bool {
+  if (before.device, before.inode) != (after.device, after.inode) { return true }
+  if (before.size, before.modified) != (after.size, after.modified) { return true }
+
+  // An edit can put `modified` back, but not `changed`. A chmod, a chown or a new link moves that
+  // too, and loses nothing.
+  before.changed != after.changed
+    and (before.mode, before.user, before.group, before.links)
+      == (after.mode, after.user, after.group, after.links)
+}
