@@ -1,21 +1,7 @@
 # Notes
 
 ## Open questions about the spec
-SPEC.md is a short brief. These are the choices that its owner is likeliest to want changed.
-
-- **What does a step do?** It runs a real shell command on real files. The brief could also mean
-  pretend programs.
-- **When are temporary files gone?** All of a job's are lost when it fails, as on a mainframe, and
-  not only those that a step has deleted.
-- **May a step change an existing file's permissions?** No: the file keeps its own, so that a private
-  one stays private however a command rewrites its copy. But a `chmod` is then dropped without a
-  word. A new file gets those that its step left, less the umask.
-- **Which result codes are failures?** All but 0, unless the step says that it accepts more.
-- **What's left of a job that's given up?** Nothing, so that submitting it again can't add its
-  records twice. A real mainframe would keep what its good steps wrote.
-- **Do later jobs run after one is given up?** Not those that share a file with it which either of
-  them changes, since they'd see stale data or spoil its rerun. But if both only extend the file,
-  the later one goes ahead, so that one trainee's mistake doesn't stop the whole class.
+None.
 
 ## Rules that must always hold
 1. A restart never begins at a step whose temporary inputs are gone, nor at one that leads to such
@@ -31,6 +17,8 @@ SPEC.md is a short brief. These are the choices that its owner is likeliest to w
 8. A refused run starts no job.
 
 ## Other rules that a user would notice
+- A step runs a real shell command on real files. Every result code but 0 is a failure, unless the
+  step accepts more.
 - A name is a capital followed by up to 43 capitals, digits, dots, underscores or hyphens.
 - A deck with a mistake runs no job. It's a mistake to read a temporary file that no earlier step
   writes, or to both create and extend a file in one step.
@@ -47,12 +35,15 @@ SPEC.md is a short brief. These are the choices that its owner is likeliest to w
 - A step that both reads and creates a file gets its old records, and may rewrite them.
 - Changes to a file that a step only reads are dropped. So are files that it doesn't declare, which
   the log names.
+- An existing file keeps its own permissions, so a step's `chmod` of it is dropped without a word. A
+  new file gets those that its step left, less the umask.
 - A job looks for changes from outside when a step ends: at that step's files, or at all of them if it
   failed. So a step that fails after such a change isn't reported or restarted. A file counts if a
   kept step has changed it, or one that can't be skipped will. A `chmod` or `chown` isn't a change.
 - Only the user who runs a night can look into its steps' folders, or clear them after a kill.
 - A restart also takes back the deletions of the steps that it repeats.
 - A job holds all of its files from start to end, even those of steps that turn out to be skipped.
+- Nothing is left of a job that's given up, so submitting it again can't add its records twice.
 - A job that follows a held job is held by the same rule as if that one had been given up.
 - A job that was given up, stopped or killed begins at its first step in the next run, with a fresh
   count of restarts.
