@@ -97,7 +97,6 @@ proof fn a_way_is_covered(
       any branch in next { are_skips_of(job, longer, branch) }
     }
   } by {
-    prove has_branches(next, skips, at, effects)
     match longer[at] {
       :skipped => a_skip_changes_nothing(job, kept, way, skips, longer)
       :ran(code) => {
