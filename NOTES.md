@@ -30,16 +30,18 @@ None.
   file is harmless.
 - A step also fails if it's killed, leaves a process running, overwrites a file that it extends or
   removes a file that it writes.
-- A step that extends a file finds the supplied newline already in its copy. So if its addition begins
-  with a newline, that's an empty record. An addition's own last record is saved as the step wrote it.
+- A step that extends a file finds the supplied newline already in its copy. So if its addition
+  begins with a newline, that's an empty record. An addition's own last record is saved as the step
+  wrote it.
 - A step that both reads and creates a file gets its old records, and may rewrite them.
 - Changes to a file that a step only reads are dropped. So are files that it doesn't declare, which
   the log names.
 - An existing file keeps its own permissions, so a step's `chmod` of it is dropped without a word. A
   new file gets those that its step left, less the umask.
-- A job looks for changes from outside when a step ends: at that step's files, or at all of them if it
-  failed. So a step that fails after such a change isn't reported or restarted. A file counts if a
-  kept step has changed it, or one that can't be skipped will. A `chmod` or `chown` isn't a change.
+- A job looks for changes from outside when a step ends: at that step's files, or at all of them if
+  it failed. So a step that fails after such a change isn't reported or restarted. A file counts if
+  a kept step has changed it, or one that can't be skipped will. A `chmod` or `chown` isn't a
+  change.
 - Only the user who runs a night can look into its steps' folders, or clear them after a kill.
 - A restart also takes back the deletions of the steps that it repeats.
 - A job holds all of its files from start to end, even those of steps that turn out to be skipped.
@@ -48,9 +50,10 @@ None.
 - A job that was given up, stopped or killed begins at its first step in the next run, with a fresh
   count of restarts.
 - Ctrl-C, SIGTERM and SIGHUP stop the jobs and print the log. A run that's killed prints none.
-- Finished jobs are remembered by night and name, in `.restart` in the data folder. A job's statements
-  are compared word for word and in order, so even `accepts 0` makes it different. The spaces between
-  words only count in a command. A job that an earlier version recorded counts as unchanged.
+- Finished jobs are remembered by night and name, in `.restart` in the data folder. A job's
+  statements are compared word for word and in order, so even `accepts 0` makes it different. The
+  spaces between words only count in a command. A job that an earlier version recorded counts as
+  unchanged.
 - A second run on the same data folder is refused.
 - A job waits for as long as a step with no time limit runs.
 - The log has the last 8 KiB of what each command prints.

@@ -57,11 +57,11 @@ folder isn't undone or kept apart from other jobs.
 ## What happens
 - **A failure loses all of the job's temporary files.** The job restarts at the latest step from
   which no way of going on runs a step that needs one of them. So a permanent file works as a
-  checkpoint. In a way of going on, each step that runs ends with a code from 0 to its `accepts`, and
-  the skips follow from those codes and the kept ones.
-- **Up to 1,000 mixes of the codes still to come are tried,** and mixes that skip the same steps count
-  as one. Past that, a *cautious rule* takes each skip that tests a step still to run to go either
-  way. That's safe, but may go back further than needed. The log says when it's used.
+  checkpoint. In a way of going on, each step that runs ends with a code from 0 to its `accepts`,
+  and the skips follow from those codes and the kept ones.
+- **Up to 1,000 mixes of the codes still to come are tried,** and mixes that skip the same steps
+  count as one. Past that, a *cautious rule* takes each skip that tests a step still to run to go
+  either way. That's safe, but may go back further than needed. The log says when it's used.
 - **Jobs that share a permanent file take turns** in the deck's order, unless both only read it.
 - **Permanent files change only when a job finishes.** One that's given up leaves them as they
   were. Later jobs that would have waited for it are held, unless both only extend the shared files.
@@ -72,9 +72,10 @@ Noticing such a change has limits, since other programs aren't locked out:
 - The last look is just before the job's changes are saved. A change after that is lost, and so is
   one **between a kill in mid-save and the next run,** which completes the save. Run the night again
   before you edit by hand.
-- It goes by a file's identity, size and times, and not by its bytes. So a `touch` counts as an edit.
-  An edit that keeps the size can be missed if it comes within a tick of the disk's clock of the one
-  before (2 s on FAT), is made through a memory mapping, or puts the time back along with a `chmod`.
+- It goes by a file's identity, size and times, and not by its bytes. So a `touch` counts as an
+  edit. An edit that keeps the size can be missed if it comes within a tick of the disk's clock of
+  the one before (2 s on FAT), is made through a memory mapping, or puts the time back along with a
+  `chmod`.
 - A file that's made and removed again between two looks isn't noticed. Nor is an editor that has a
   file open, and saves over the job's changes later.
 
@@ -88,8 +89,8 @@ read from the deck, and trust the disk to do what it's asked. None of them is ab
 - A restart goes back to exactly the chosen step. A job is restarted no more often than its limit,
   and a failed step only gives it up for lack of restarts once they're all used.
 - Each later step, up to the one that failed, is ruled out by a way of going on in which the step
-  that's named really runs and misses the lost file. That step is said to be sure to run just when no
-  way skips it. The one exception is the cautious rule, which is only used past 1,000 mixes.
+  that's named really runs and misses the lost file. The choice marks that step as sure to run just
+  when no way skips it. The one exception is the cautious rule, which is only used past 1,000 mixes.
 - A job is only saved once each step is recorded with a code that it accepts, or has been skipped as
   the recorded codes call for. That those are the commands' own codes is only tested.
 

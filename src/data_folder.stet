@@ -68,7 +68,7 @@ fn is_name_taken(data: io.Folder, night: Night, job: Job) -> Bool {
 // first.
 pub fn refusal(data: io.Folder, night: Night, jobs: [Job]) -> Text? {
   if latest_night(data) is some(latest) and latest > night {
-    return "a job has finished on night {latest} in that data folder, so no earlier night can be run"
+    return "a job has finished on night {latest} in that data folder, so earlier nights are refused"
   }
 
   names = jobs.filter(job => is_name_taken(data, night, job)).map(job => copy job.name)

@@ -25,7 +25,7 @@ fn expect_refusal(result: CommandResult, message: Str) {
 }
 
 fn too_early(latest: Int) -> Text {
-  "a job has finished on night {latest} in that data folder, so no earlier night can be run"
+  "a job has finished on night {latest} in that data folder, so earlier nights are refused"
 }
 
 const post = """
@@ -136,7 +136,8 @@ test "whatever is run in whatever order, no night's work lands on a later one's"
     for submission in submissions {
       night = nights[submission.night]
       name: Text = if submission.is_second_job { "B.99" } else { "A" }
-      command = "add LEDGER {night}; say {submission.is_edited}; exit {if submission.passes { 0 } else { 1 }}"
+      code = if submission.passes { 0 } else { 1 }
+      command = "add LEDGER {night}; say {submission.is_edited}; exit {code}"
       result = run_deck("job {name}\nstep S\nextends LEDGER\nrun {command}", night)
       if night < latest {
         expect_refusal(result, too_early(latest))
