@@ -6,8 +6,9 @@ None.
 ## Rules that must always hold
 1. A restart never begins at a step whose temporary inputs are gone, nor at one that leads to such
    a step.
-2. A restart goes back no further than it has to, unless the skips tell apart more than 1,000 mixes
-   of the codes still to come, and the log says so. A job is restarted no more often than its limit.
+2. An automatic restart goes back no further than it has to, unless the skips tell apart more than
+   1,000 mixes of the codes still to come, and the log says so. In one run, a job is restarted no
+   more often than its limit.
 3. Repeating a step never leaves its appended records in a file twice, even if the command is
    killed and run again.
 4. A job that changes a file never runs alongside another job using that file.
@@ -15,6 +16,10 @@ None.
 6. The final log explains every wait, skip and restart choice.
 7. Extending a file keeps each old record whole, and adds each new one once.
 8. A refused run starts no job.
+9. A restart by hand never builds on an edited or stale step, or leads to a step whose temporary
+   inputs are gone. A wrong choice runs no step, and a right one runs none before the chosen step.
+10. Each kept record is saved once, and no other job's record is lost, even through a kill.
+11. Kept work outlasts a rejection, a stop and a kill, and is as private as a step's folder.
 
 ## Other rules that a user would notice
 - A step runs a real shell command on real files. Every result code but 0 is a failure, unless the
@@ -45,10 +50,21 @@ None.
 - Only the user who runs a night can look into its steps' folders, or clear them after a kill.
 - A restart also takes back the deletions of the steps that it repeats.
 - A job holds all of its files from start to end, even those of steps that turn out to be skipped.
-- Nothing is left of a job that's given up, so submitting it again can't add its records twice.
+- Work is kept by night and name. So a job that's given up or finishes on one night leaves alone
+  what it has kept on a later one, and giving up leaves alone what it has kept on an earlier one.
+- Each time that a job's work is kept, it replaces what was kept before, even if it has fewer steps
+  or none. A job that's given up for any other reason, such as a change from outside, keeps nothing
+  new, and its older work stays.
+- The step that's named when a job is given up is the latest safe one. Whether a step before it is
+  stale is only judged at the restart.
+- A restart is always at a step. So if the failed step was the last, and is taken out of the deck,
+  the step before it is run again. `--restart JOB` just runs a job that has no steps.
+- Kept work that can't be read, such as another user's, gives up a job that's named by `--restart`,
+  unless it's to restart at its first step.
+- A mistake in `--restart` is found before the data folder is opened, even if its job has finished.
 - A job that follows a held job is held by the same rule as if that one had been given up.
-- A job that was given up, stopped or killed begins at its first step in the next run, with a fresh
-  count of restarts.
+- A job that was given up, stopped or killed begins at its first step in the next run, unless
+  `--restart` names it. Either way it has a fresh count of restarts.
 - Ctrl-C, SIGTERM and SIGHUP stop the jobs and print the log. A run that's killed prints none.
 - Finished jobs are remembered by night and name, in `.restart` in the data folder. A job's
   statements are compared word for word and in order, so even `accepts 0` makes it different. The
