@@ -21,7 +21,14 @@ pub fn parse(text: Str) -> List<Job> {
       fail InvalidDeck { line_number: index + 1, problem: e.problem }
     }
 
-    deck[deck.size - 1].statements.push(without_layout(keyword, operands))
+    edit job = deck[deck.size - 1]
+    words = without_layout(keyword, operands)
+    job.statements.push(words)
+
+    // `restarts` may come among a step's lines, but it's about the whole job.
+    if keyword != "job" and keyword != "restarts" {
+      job.steps[job.steps.size - 1].statements.push(words)
+    }
   }
 
   deck

@@ -18,6 +18,7 @@ const sample = """
   """
 
 test "reads every statement" {
+  lines = sample.lines()[1..].map(line => Text(line.trim())).filter(line => not line.is_empty())
   check = Step {
     name: "CHECK",
     reads: ["CARDS", "RATES"],
@@ -25,6 +26,7 @@ test "reads every statement" {
     highest_accepted: 4,
     time_limit: 90s,
     command: "grep -v '#' CARDS > TEMP.HOURS",
+    statements: lines[2..8],
   }
 
   post = Step {
@@ -33,9 +35,9 @@ test "reads every statement" {
     reads: ["TEMP.HOURS"],
     extends: ["LEDGER"],
     deletes: ["TEMP.HOURS"],
+    statements: lines[8..13],
   }
 
-  lines = sample.lines()[1..].map(line => Text(line.trim())).filter(line => not line.is_empty())
   expected = [
     Job { name: "PAY", max_restarts: 1, steps: [check, post], statements: lines[..lines.size - 1] },
     Job { name: "IDLE", statements: ["job IDLE"] },
@@ -43,6 +45,11 @@ test "reads every statement" {
 
   expect parse(sample) == expected
   expect parse("\u{feff}" + sample.replace("\n", "\r\n").replace("    ", "\t")) == expected
+}
+
+test "a step's statements leave out its layout, and the job's limit on restarts" {
+  step = parse("job A\nstep S\n reads  F\tG\nrestarts 1\n# a comment\nrun a  b")[0].steps[0]
+  expect step.statements == ["step S", "reads F G", "run a  b"]
 }
 
 fn problem(text: Str) -> Text {

@@ -11,6 +11,7 @@ pub data Job {
   statements: List<Text> = [],
 }
 
+// `statements` has those of the job's that describe this step.
 pub data Step {
   name: Text,
   reads: List<Text> = [],
@@ -21,6 +22,7 @@ pub data Step {
   highest_accepted: Code = 0,
   command: Text? = none,
   time_limit: Duration = forever,
+  statements: List<Text> = [],
 }
 
 // A test of an earlier step's result code. `step` is that step's position in the job.
