@@ -15,8 +15,9 @@ pub data Workspace { data: read io.Folder, job: read Job }
 
 pub data MissingInput { file: Text }
 
-// What a step did to a file that it creates or extends.
-pub data Output { file: Text, effect: Effect }
+// What a step did to a file that it creates or extends. Its own records begin at the byte `start`
+// of its copy, after any that it was given to add to.
+pub data Output { file: Text, effect: Effect, start: Size = 0 }
 
 pub type Effect =
   | created(records: Int)
@@ -134,28 +135,37 @@ fn ends_mid_record(file: io.File) -> Bool {
 pub fn Workspace.outputs(self, history: [Outcome]) -> List<Output> {
   _ = unlock(@data, @step_folder(history.size))
   step = @job.steps[history.size]
-  step.files()
-    .filter(file => step.writes(file))
-    .map(file => { Output { file, effect: @effect_on(history, file) } })
+  step.files().filter(file => step.writes(file)).map(file => @output(history, file))
 }
 
-fn Workspace.effect_on(self, history: [Outcome], file: Text) -> Effect {
+fn Workspace.output(self, history: [Outcome], file: Text) -> Output {
   path = @copy_of(history.size, file)
-  if @data.stat(path)?.kind != :file { return :removed }
+  if @data.stat(path)?.kind != :file { return Output { file, effect: :removed } }
 
   written = @data.open(path)
-  if @job.steps[history.size].creates.has(file) { return :created(count_records(written, 0)) }
+  if @job.steps[history.size].creates.has(file) {
+    return Output { file, effect: :created(count_records(written, 0)) }
+  }
 
-  source = @locate(history, file) else return :extended(count_records(written, 0))
+  source = @locate(history, file) else return addition(file, written, 0)
   start = @data.open(source)
-  old_size = shared_start(written, start) else return :overwritten
-  if not ends_mid_record(start) { return :extended(count_records(written, old_size)) }
-  if written.read_exact(old_size, 1) is some([byte]) and byte != '\n' { return :overwritten }
+  old_size = shared_start(written, start) else return Output { file, effect: :overwritten }
+  if not ends_mid_record(start) { return addition(file, written, old_size) }
+  if written.read_exact(old_size, 1) is some([byte]) and byte != '\n' {
+    return Output { file, effect: :overwritten }
+  }
 
   added = count_records(written, old_size + 1)
-  if added > 0 { return :ended_and_extended(added) }
+  if added > 0 {
+    return Output { file, effect: :ended_and_extended(added), start: old_size + 1 }
+  }
+
   edit_copy(@data, path, own_copy => own_copy.resize(old_size))
-  :extended(0)
+  Output { file, effect: :extended(0), start: old_size }
+}
+
+fn addition(file: Text, written: io.File, start: Size) -> Output {
+  Output { file, effect: :extended(count_records(written, start)), start }
 }
 
 // Returns the size of `start`, if the file begins with all of it.

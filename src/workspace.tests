@@ -36,17 +36,17 @@ test "a step can't read a file that's missing or deleted" {
 }
 
 test "an extended file has to keep its old records" {
-  (contents, effect) = each(
-    ("old\n", Effect.extended(0)),
-    ("old\na\nb", Effect.extended(2)),
-    ("new\na\n", Effect.overwritten),
-    ("ol", Effect.overwritten),
+  (contents, effect, start) = each(
+    ("old\n", Effect.extended(0), 4),
+    ("old\na\nb", Effect.extended(2), 4),
+    ("new\na\n", Effect.overwritten, 0),
+    ("ol", Effect.overwritten, 0),
   )
 
   with_workspace("step A\nextends F", workspace => {
     workspace.prepare([])
     workspace.data.save("{workspace.step_folder(0)}/F", contents)
-    expect workspace.outputs([]) == [Output { file: "F", effect }]
+    expect workspace.outputs([]) == [Output { file: "F", effect, start }]
 
     workspace.data.remove("{workspace.step_folder(0)}/F")
     expect workspace.outputs([]) == [Output { file: "F", effect: :removed }]
@@ -54,12 +54,12 @@ test "an extended file has to keep its old records" {
 }
 
 test "a newline that was supplied has to stay, unless nothing is added" {
-  (contents, effect, kept) = each(
-    ("old\n", Effect.extended(0), "old"),
-    ("old", Effect.extended(0), "old"),
-    ("old\na\nb", Effect.ended_and_extended(2), "old\na\nb"),
-    ("old\n\n", Effect.ended_and_extended(1), "old\n\n"),
-    ("older\n", Effect.overwritten, "older\n"),
+  (contents, effect, start, kept) = each(
+    ("old\n", Effect.extended(0), 3, "old"),
+    ("old", Effect.extended(0), 3, "old"),
+    ("old\na\nb", Effect.ended_and_extended(2), 4, "old\na\nb"),
+    ("old\n\n", Effect.ended_and_extended(1), 4, "old\n\n"),
+    ("older\n", Effect.overwritten, 0, "older\n"),
   )
 
   with_workspace("step A\nextends F", workspace => {
@@ -73,7 +73,8 @@ test "a newline that was supplied has to stay, unless nothing is added" {
     expect data.read_text(path) == "old\n" and data.read_text("F") == "old"
     data.stage(path, contents, at: "NEW")
     data.rename("NEW", path)
-    expect workspace.outputs([]) == [Output { file: "F", effect }] and data.read_text(path) == kept
+    expect workspace.outputs([]) == [Output { file: "F", effect, start }]
+    expect data.read_text(path) == kept
     expect file_details.metadata_in(data, path)?.mode == mode
   })
 }
