@@ -15,6 +15,7 @@ import ./workspace { Workspace, discard, work_folder }
 
 const ready_folder = ".restart/ready"
 const finished_folder = ".restart/finished"
+const kept_folder = ".restart/kept"
 
 const permission_bits = 0o777
 const owner_reads = 0o400  // A draft has to be opened to be synced.
@@ -32,6 +33,7 @@ pub fn recover(data: io.Folder) {
 
   data.make_folders(ready_folder)
   data.make_folders(finished_folder)
+  data.make_folders(kept_folder)
   names = data.list_names(ready_folder)
   for at, name in names {
     invariant every done in names[..at] { apply(name: done) returned _ }
@@ -43,6 +45,9 @@ pub fn recover(data: io.Folder) {
 }
 
 fn draft_name(night: Night, job: Job) -> Text { "{night}.{job.name}" }
+
+// Where the job's work is kept, if it's given up on this night.
+pub fn kept_path(night: Night, job: Job) -> Text { "{kept_folder}/{draft_name(night, job)}" }
 
 pub fn has_finished(data: io.Folder, night: Night, job: Job) -> Bool {
   data.exists("{finished_folder}/{draft_name(night, job)}")

@@ -1,8 +1,9 @@
 // Notices when a file that a job would replace or delete is changed from outside. Other jobs can't
 // be the cause, since the job holds its files from start to end.
+import bytes { Bytes }
 import file_details
 import io
-import unix
+import system { FileTime }
 import ./history { Outcome, current_version }
 import ./jobs { Job, is_temporary }
 import ./restart
@@ -11,7 +12,22 @@ import ./workspace { Workspace }
 // How each permanent file that a step changes was, when the job started.
 pub type Watch { at_start: Map<Text, Sighting> }
 
-data Sighting { metadata: unix.Metadata? }
+pub Watch is Bytes
+
+data Sighting { metadata: Metadata? }
+
+// The part of a file's metadata that tells whether it has been edited. It's saved with kept work.
+data Metadata {
+  device: Int,
+  inode: Int,
+  size: Int,
+  modified: FileTime,
+  changed: FileTime,
+  mode: Int,
+  user: Int,
+  group: Int,
+  links: Int,
+}
 
 // Each of `changes` is a clause, such as "LEDGER has been edited".
 pub data ChangedOutside { changes: List<Text> }
@@ -30,7 +46,20 @@ pub fn Watch.begin(workspace: Workspace) -> Watch {
 }
 
 fn look_at(data: io.Folder, file: Str) -> Sighting {
-  Sighting { metadata: file_details.metadata_in(data, file) }
+  found = file_details.metadata_in(data, file) else return Sighting { metadata: none }
+  metadata = Metadata {
+    device: found.device,
+    inode: found.inode,
+    size: found.size,
+    modified: found.modified,
+    changed: found.changed,
+    mode: found.mode,
+    user: found.user,
+    group: found.group,
+    links: found.links,
+  }
+
+  Sighting { metadata }
 }
 
 // Fails if any of these files has been changed from outside, and the job would save over that.
@@ -65,7 +94,7 @@ fn change_between(before: Sighting, after: Sighting) -> Str? {
   }
 }
 
-fn is_edited(before: unix.Metadata, after: unix.Metadata) -> Bool {
+fn is_edited(before: Metadata, after: Metadata) -> Bool {
   if (before.device, before.inode) != (after.device, after.inode) { return true }
   if (before.size, before.modified) != (after.size, after.modified) { return true }
 

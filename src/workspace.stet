@@ -13,6 +13,8 @@ const owner_writes = 0o200
 
 pub data Workspace { data: read io.Folder, job: read Job }
 
+pub type Permissions = Int where 0 <= it <= 0o777
+
 pub data MissingInput { file: Text }
 
 // What a step did to a file that it creates or extends. Its own records begin at the byte `start`
@@ -34,6 +36,8 @@ pub fn Workspace.step_folder(self, step: Size) -> Text { "{@job_folder()}/{step}
 pub fn Workspace.copy_of(self, step: Size, file: Text) -> Text { "{@step_folder(step)}/{file}" }
 
 pub fn Workspace.draft_folder(self) -> Text { "{@job_folder()}/draft" }
+
+pub fn Workspace.kept_draft(self) -> Text { "{@job_folder()}/kept" }
 
 // Returns the path of the file as the history has left it, or none if there's no such file.
 fn Workspace.locate(self, history: [Outcome], file: Text) -> Text? {
@@ -62,6 +66,14 @@ spec fn Workspace.is_absent(self, history: [Outcome], file: Text) -> Bool {
   }
 }
 
+// Only the step's own folder is private, so that several users can share a data folder.
+fn Workspace.make_step_folder(self, step: Size) {
+  claim never uses files except [io.Folder.make_folders]
+
+  @data.make_folders(@job_folder(), durable: false)
+  @data.make_folders(@step_folder(step), mode: owner_only, durable: false)
+}
+
 // Sets up the next step's folder. It's private, since any of its files may be.
 pub fn Workspace.prepare(self, history: [Outcome]) {
   require history.size < @job.steps.size
@@ -71,9 +83,7 @@ pub fn Workspace.prepare(self, history: [Outcome]) {
     every file in @job.steps[history.size].extends { Workspace.prepare_file(file: file) returned _ }
   }
 
-  // Only the step's own folder is private, so that several users can share a data folder.
-  @data.make_folders(@job_folder(), durable: false)
-  @data.make_folders(@step_folder(history.size), mode: owner_only, durable: false)
+  @make_step_folder(history.size)
   files = @job.steps[history.size].files()
   prove every file in @job.steps[history.size].extends { files.has(file) }
   for file in files { @prepare_file(history, file) }
@@ -110,6 +120,31 @@ fn Workspace.prepare_file(self, history: [Outcome], file: Text) {
   } else if step.creates.has(file) or step.extends.has(file) {
     @data.save(@copy_of(history.size, file), [], durable: false)
   }
+}
+
+// Makes the next step's copy of a file that it writes, without running it. `add_records` stands in
+// for its command.
+pub fn Workspace.restore(
+  self,
+  history: [Outcome],
+  file: Text,
+  mode: Permissions,
+  add_records: fn(io.File) fails io.Error,
+) -> Output {
+  @make_step_folder(history.size)
+  path = @copy_of(history.size, file)
+  if @job.steps[history.size].extends.has(file) and @locate(history, file) is some(source) {
+    @data.copy_file(source, path, durable: false)
+    end_last_record(@data, path)
+  } else {
+    @data.save(path, [], durable: false)
+  }
+
+  edit_copy(@data, path, own_copy => add_records(own_copy))
+  file_details.set_metadata(@data, path, mode: mode)
+  output = @output(history, file)
+  if output.effect is :overwritten | :removed { fail @data.error(file, :changed) }
+  output
 }
 
 // Supplies a missing final newline, so that what a command adds begins a record of its own.
