@@ -42,6 +42,7 @@ pub fn recover(data: io.Folder) {
   }
 
   discard(data, work_folder)
+  remove_spent_work(data, data.list_names(finished_folder))
 }
 
 fn draft_name(night: Night, job: Job) -> Text { "{night}.{job.name}" }
@@ -53,9 +54,26 @@ pub fn has_finished(data: io.Folder, night: Night, job: Job) -> Bool {
   data.exists("{finished_folder}/{draft_name(night, job)}")
 }
 
-// The latest night on which a job has finished. Other programs may have left names there too.
-fn latest_night(data: io.Folder) -> Int? {
-  data.list_names(finished_folder).filter_map(name => name.cut('.').0.to_int()).max()
+// Other programs may have left names of their own among the drafts'.
+fn night_of(name: Str) -> Int? { name.cut('.').0.to_int() }
+
+fn latest_night(names: [Text]) -> Int? { names.filter_map(name => night_of(name)).max() }
+
+// Removes the work that these finished jobs have kept, and all that was kept on earlier nights.
+fn remove_spent_work(data: io.Folder, finished: [Text]) {
+  latest = latest_night(finished) else return
+  names = Set.of(finished)
+  for name in data.list_names(kept_folder) {
+    if names.has(name) or (night_of(name) is some(night) and night < latest) {
+      data.remove("{kept_folder}/{name}", durable: false)
+    }
+  }
+}
+
+// Call this once the job is saved. No run would use that work, and `recover` removes any that's
+// left.
+pub fn tidy_after(workspace: Workspace, night: Night) {
+  remove_spent_work(workspace.data, [draft_name(night, workspace.job)])
 }
 
 // A digest stands for the statements, since a deck may be more private than the data folder.
@@ -72,7 +90,7 @@ fn is_name_taken(data: io.Folder, night: Night, job: Job) -> Bool {
 // Says why these jobs mustn't be run on this night, if there's a reason. `recover` has to come
 // first.
 pub fn refusal(data: io.Folder, night: Night, jobs: [Job]) -> Text? {
-  if latest_night(data) is some(latest) and latest > night {
+  if latest_night(data.list_names(finished_folder)) is some(latest) and latest > night {
     return "a job has finished on night {latest} in that data folder, so earlier nights are refused"
   }
 

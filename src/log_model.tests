@@ -75,7 +75,7 @@ fn play(job: DrawnJob, edit files: Files) -> Story {
 
     given = files_after(job, kept, files)
     if step.reads.first_where(file => not given.has(file)) is some(file) {
-      return given_up(lines, "{step.name} reads {file}, which doesn't exist")
+      return given_up(lines, kept, "{step.name} reads {file}, which doesn't exist")
     }
 
     code = step.codes[attempt - 1]
@@ -91,7 +91,7 @@ fn play(job: DrawnJob, edit files: Files) -> Story {
     lines.push("{step.name} FAILS: it ended with code {code}, and the highest it accepts is 4")
     if attempt > job.restarts {
       limit = job.restarts.with_noun("restart", "restarts")
-      return given_up(lines, "it's allowed {limit}, and has none left")
+      return given_up(lines, kept, "it's allowed {limit}, and has none left")
     }
 
     // Those from an earlier attempt were lost when it failed.
@@ -112,10 +112,11 @@ fn play(job: DrawnJob, edit files: Files) -> Story {
   Story { ending: :finished, lines: lines + ["the job finishes, and its changes are saved"] }
 }
 
-fn given_up(lines: List<Text>, reason: Str) -> Story {
+fn given_up(lines: List<Text>, kept: [Run], reason: Str) -> Story {
   last: List<Text> = [
     "the job is given up: {reason}",
     "its permanent files are as they were before it started",
+    "it keeps {kept.size.with_noun("step", "steps")} from before S{kept.size}",
   ]
   Story { ending: :given_up, lines: lines + last }
 }

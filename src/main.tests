@@ -3,8 +3,8 @@ import file_details
 import system
 import unix
 import server/scenarios {
-  CommandResult, main_host, power_loss, read_file, run_command, set_disk_fault, start_command, wait,
-  write_file,
+  CommandResult, main_host, power_loss, read_file, read_file_bytes, run_command, set_disk_fault,
+  start_command, wait, write_file,
 }
 import ./fake_shell
 import ./model
@@ -277,6 +277,16 @@ test "a private file's records stay private while a job works on them" with scen
     expect not copies.is_empty() and is_exposed("data/CARDS")
     expect not copies.any(path => is_exposed(path))
     expect process.wait_for_exit(1m) == 0
+  })
+}
+
+test "kept work is as private as a step's folder" with scenarios {
+  uses = each("creates LEDGER", "extends LEDGER", "creates NEW\nextends LEDGER")
+  with_deck("job A\nstep S\n{uses}\nrun add LEDGER secret\nstep T\nreads MISSING", () => {
+    _ = run_night(exit_code: 1)
+    paths = main_host().edit_disk(disk => disk.files.keys()).filter(path => path != "deck")
+    copies = paths.filter(path => read_file_bytes(path)?.contains("secret\n") == true)
+    expect not copies.is_empty() and not copies.any(path => is_exposed(path))
   })
 }
 

@@ -8,7 +8,8 @@ import ./data_folder { Night }
 import ./footprint { Clash }
 import ./job_log { JobLog }
 import ./jobs { Job }
-import ./runner { GivenUp }
+import ./kept_work { Work }
+import ./runner { GivenUp, Stopped }
 import ./watch { ChangedOutside, Watch }
 import ./workspace { Workspace }
 
@@ -153,6 +154,7 @@ fn run_job(shift: Shift, job: Job, edit log: JobLog) -> Ending {
   workspace = Workspace { data: shift.data, job }
   log.note("the job starts")
   var aftermath = "its permanent files are as they were before it started"
+  var to_keep: Work? = none
   problem: Text? = {
     watch = in_background(() => Watch.begin(workspace))
     history = runner.run_steps(workspace, watch, shift.data_path, edit log)
@@ -161,13 +163,16 @@ fn run_job(shift: Shift, job: Job, edit log: JobLog) -> Ending {
     none
   } catch e {
     match e {
-      GivenUp(given_up) => given_up.reason
+      GivenUp(given_up) => {
+        to_keep = given_up.done
+        given_up.reason
+      }
       ChangedOutside(outside) => {
         aftermath = "none of its changes are saved"
         "{outside.changes.join(" and ")} from outside since the job started"
       }
       io.Error(error) => "{error}"
-      cores.Interrupted(_) => "the run was stopped"
+      Stopped(_) | cores.Interrupted(_) => "the run was stopped"
     }
   }
 
@@ -183,12 +188,26 @@ fn run_job(shift: Shift, job: Job, edit log: JobLog) -> Ending {
   }
 
   if not ending.is_finished { log.detail(aftermath) }
+  if ending is :given_up and to_keep is some(work) {
+    keep_work(workspace, shift.night, work, edit log)
+  }
 
   as_cleanup(() => in_background(() => workspace.clear())) catch e {
     log.detail("its work files weren't removed: {e}")
   }
 
   ending
+}
+
+// If this fails, the job has only lost its chance of a shorter rerun, so the others go on.
+fn keep_work(workspace: Workspace, night: Night, work: Work, edit log: JobLog) {
+  as_cleanup(() => in_background(() => kept_work.keep(workspace, night, work))) catch e {
+    log.detail("keeping its work fails: {e}")
+    return
+  }
+
+  next = workspace.job.steps[work.history.size]
+  log.detail("it keeps {work.history.size.with_noun("step", "steps")} from before {next.name}")
 }
 
 fn save_changes(workspace: Workspace, night: Night, edit log: JobLog) {
@@ -203,6 +222,9 @@ fn save_changes(workspace: Workspace, night: Night, edit log: JobLog) {
   }
 
   log.note("the job finishes, and its changes are saved")
+  as_cleanup(() => in_background(() => data_folder.tidy_after(workspace, night))) catch e {
+    log.detail("old kept work wasn't removed: {e}")
+  }
 }
 
 fn final_log(night: Night, jobs: [Job], reports: [JobReport]) -> Text {

@@ -179,3 +179,46 @@ test "a refusal completes what a killed run was saving, and counts that job" wit
     if is_saved { expect_refusal(result, message) } else { expect result.exit_code == 0 }
   })
 }
+
+// The nights and jobs that have kept work.
+fn kept_names() -> List<Text> {
+  paths = main_host().edit_disk(disk => disk.files.keys())
+  paths.filter_map(path => Text(try path.strip_prefix("data/.restart/kept/"))).sorted()
+}
+
+fn failing(name: Str) -> Text { "job {name}\nstep S\nstep T\nrun exit 1\n" }
+
+test "kept work is removed when its job finishes, or any job does on a later night" with scenarios {
+  on_a_machine(() => {
+    for night in [9, 10, 11] { _ = run_deck(failing("A") + failing("A.2"), night) }
+    expect kept_names() == ["10.A", "10.A.2", "11.A", "11.A.2", "9.A", "9.A.2"]
+
+    expect run_deck("job A", night: 9).exit_code == 0
+    expect kept_names() == ["10.A", "10.A.2", "11.A", "11.A.2", "9.A.2"]
+
+    // These finish at the same time, so each finds the same work to remove.
+    expect simulate(only: [], () => run_deck("job B\njob C\njob D", night: 11)).exit_code == 0
+    expect kept_names() == ["11.A", "11.A.2"]
+  })
+}
+
+test "a kill at any moment leaves kept work just if no job has finished to remove it"
+    with scenarios {
+  last_operation = 300
+  operation = each(1..=last_operation)
+  night = each(1, 2)
+  on_a_machine(() => {
+    _ = run_deck(failing("A"))
+    write_file("deck", "job A\nstep S\ncreates F")
+    (_, killed) = sim.pause_at_file_operation(
+      operation,
+      1m,
+      () => run_command("deck data --night {night}"),
+      process => sim.kill(process),
+    )
+
+    if operation == last_operation { expect killed is none }  // So every moment was tried.
+    expect run_deck("", night).exit_code == 0
+    expect kept_names() == if read_file("data/F") is none { ["1.A"] } else { [] }
+  })
+}

@@ -6,13 +6,16 @@ import ./futures { max_mixes }
 import ./history { Outcome, has_only_accepted_codes, is_skipped, obeys_skips, skip_reason }
 import ./job_log { JobLog }
 import ./jobs { Code, Condition, Job, is_temporary }
+import ./kept_work { Work }
 import ./restart { Obstacle }
 import ./shell
 import ./watch { Watch }
 import ./workspace { MissingInput, Output, Workspace }
 
-// Why a job can't finish.
-pub data GivenUp { reason: Text }
+// Why a job can't finish. `done` has the steps before the one that's at fault.
+pub data GivenUp { reason: Text, done: Work }
+
+pub data Stopped {}
 
 // `outputs` has what each step in the history wrote, and then what a step that just failed did.
 // `restarted_at` is the step of the latest restart. The temporary files from before it are lost.
@@ -21,6 +24,10 @@ type Progress {
   outputs: List<List<Output>> = [],
   restarts: Size = 0,
   restarted_at: ProofOnly<Size> = proof_only(0),
+}
+
+fn Progress.given_up(self, watch: Watch, reason: Str) -> GivenUp {
+  GivenUp { reason, done: Work { watch, history: @history, outputs: @outputs[..@history.size] } }
 }
 
 // Runs the job in its workspace, and returns the outcome of every step. `data_path` is the path of
@@ -37,7 +44,7 @@ pub fn run_steps(
   }
 
   // Each call but the last is a restart, and one that's over the limit gives the job up.
-  claim before go_back(_, progress, _) {
+  claim before go_back(_, _, progress, _) {
     go_back.calls.size == progress.restarts <= workspace.job.max_restarts
   }
 
@@ -73,7 +80,7 @@ pub fn run_steps(
       }
       :failed(reason) => {
         log.note("{step.name} FAILS: {reason}")
-        go_back(workspace, edit progress, edit log)
+        go_back(workspace, watch, edit progress, edit log)
       }
     }
   }
@@ -104,14 +111,14 @@ fn run_step(
   // A restart wouldn't help, since no step that ran has made the file.
   in_background(() => workspace.prepare(progress.history)) catch MissingInput(missing) {
     in_background(() => watch.check_all(workspace, progress.history))
-    fail GivenUp { reason: "{step.name} reads {missing.file}, which doesn't exist" }
+    fail progress.given_up(watch, "{step.name} reads {missing.file}, which doesn't exist")
   }
 
   log.note("{step.name} starts")
   exit = run_command(workspace, data_path, at, progress.restarts + 1, edit log)
 
   // A command that was stopped from outside hasn't failed, so it mustn't be restarted.
-  if tasks.is_canceled() { fail GivenUp { reason: "the run was stopped" } }
+  if tasks.is_canceled() { fail Stopped {} }
   progress.outputs.push(in_background(() => workspace.outputs(progress.history)))
   verdict = judge(exit, step.highest_accepted, progress.outputs[at])
 
@@ -126,7 +133,7 @@ fn run_step(
 }
 
 // After a failure, undoes the job as far as its latest safe step.
-fn go_back(workspace: Workspace, edit progress: Progress, edit log: JobLog) {
+fn go_back(workspace: Workspace, watch: Watch, edit progress: Progress, edit log: JobLog) {
   require progress.history.size < workspace.job.steps.size
   claim if succeeds {
     old progress.restarts + 1 == progress.restarts <= workspace.job.max_restarts
@@ -142,9 +149,8 @@ fn go_back(workspace: Workspace, edit progress: Progress, edit log: JobLog) {
 
   job = workspace.job
   if progress.restarts >= job.max_restarts {
-    fail GivenUp {
-      reason: "it's allowed {job.max_restarts.with_noun("restart", "restarts")}, and has none left",
-    }
+    limit = job.max_restarts.with_noun("restart", "restarts")
+    fail progress.given_up(watch, "it's allowed {limit}, and has none left")
   }
 
   for file in in_background(() => workspace.lose_temporary_files(progress.history)) {
