@@ -35,6 +35,14 @@ pub spec fn has_only_accepted_codes(job: Job, history: [Outcome]) -> Bool {
   }
 }
 
+// Whether the step could have this outcome after this history.
+pub fn is_possible(step: Step, history: [Outcome], outcome: Outcome) -> Bool {
+  match outcome {
+    :skipped => skip_reason(step, history) is not none
+    :ran(code) => skip_reason(step, history) is none and code <= step.highest_accepted
+  }
+}
+
 pub spec fn has_changed(job: Job, history: [Outcome], at: Int, file: Text) -> Bool {
   0 <= at < history.size
     and at < job.steps.size

@@ -108,6 +108,13 @@ pub fn plan(job: Job, history: [Outcome]) -> Plan {
   Plan { start: 0, obstacles }
 }
 
+// Says why a restart can't begin at the step after `kept`, if it can't.
+pub fn obstacle_to(job: Job, kept: [Outcome]) -> Obstacle? {
+  require kept.size <= job.steps.size
+
+  find_obstacle(job, kept, futures.effects(job))
+}
+
 // Looks at every step that's still to come after `kept`, even those past the one that failed.
 fn find_obstacle(job: Job, kept: [Outcome], effects: [Effects]) -> Obstacle? {
   require kept.size <= job.steps.size

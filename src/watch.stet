@@ -29,6 +29,11 @@ data Metadata {
   links: Int,
 }
 
+pub type Change = edited | made | removed
+
+// What has happened to each file that has changed.
+pub type Changes = Map<Text, Change>
+
 // Each of `changes` is a clause, such as "LEDGER has been edited".
 pub data ChangedOutside { changes: List<Text> }
 
@@ -67,8 +72,8 @@ pub fn Watch.check(self, workspace: Workspace, history: [Outcome], files: [Text]
   var changes = List<Text>()
   for file in files {
     before = @at_start.get(file) else continue
-    verb = change_between(before, look_at(workspace.data, file)) else continue
-    if would_change(workspace.job, history, file) { changes.push("{file} has been {verb}") }
+    change = change_between(before, look_at(workspace.data, file)) else continue
+    if would_change(workspace.job, history, file) { changes.push("{file} has been {change.name}") }
   }
 
   if not changes.is_empty() { fail ChangedOutside { changes } }
@@ -85,12 +90,12 @@ fn would_change(job: Job, history: [Outcome], file: Text) -> Bool {
   })
 }
 
-fn change_between(before: Sighting, after: Sighting) -> Str? {
+fn change_between(before: Sighting, after: Sighting) -> Change? {
   match (before.metadata, after.metadata) {
     (none, none) => none
-    (none, some(_)) => "made"
-    (some(_), none) => "removed"
-    (some(first), some(second)) => if is_edited(first, second) { "edited" } else { none }
+    (none, some(_)) => :made
+    (some(_), none) => :removed
+    (some(first), some(second)) => if is_edited(first, second) { :edited } else { none }
   }
 }
 
