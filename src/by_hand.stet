@@ -8,6 +8,30 @@ import ./watch { Changes }
 // The latest step that's allowed, or the one at this position.
 pub type Request = latest | at(Size)
 
+// The request for each job that's named.
+pub type Requests = Map<Text, Request>
+
+pub data InvalidRequest { problem: Text }
+
+// Each of `options` is JOB or JOB:STEP.
+pub fn parse_requests(options: [Text], jobs: [Job]) -> Requests {
+  var requests = Requests()
+  for option in options {
+    (name, step_name) = option.cut(':')
+    job = jobs.first_where(known => known.name == name)
+      else fail InvalidRequest { problem: "the deck has no job named `{name}`" }
+    if requests.has(name) { fail InvalidRequest { problem: "{name} is named twice" } }
+    requests[name] = if step_name is some(wanted) { :at(find_step(job, wanted)) } else { :latest }
+  }
+
+  requests
+}
+
+fn find_step(job: Job, name: Str) -> Size {
+  job.steps.find_where(step => step.name == name)
+    else fail InvalidRequest { problem: "{job.name} has no step named `{name}`" }
+}
+
 // Why a restart can't come after some step.
 pub type Barrier = last_step | not_kept | edited | stale(file: Text)
 

@@ -6,6 +6,7 @@ import system
 import unix
 import ./background { in_background }
 import ./board { Initiators }
+import ./by_hand
 import ./data_folder { Night }
 import ./deck
 import ./night { Shift }
@@ -23,9 +24,12 @@ data Options {
   data: cli.File,               // the folder of permanent files
   night: Night = 1,             // a job that has finished on this night isn't run again
   initiators: Initiators = 32,  // how many jobs may run at once
+  restart: List<Text>,          // restart a given-up job at that step, or the latest that's allowed
 }
 
-Options is cli.Cli { deck as "DECK", data as "DATA" }
+Options is cli.Cli {
+  deck as "DECK", data as "DATA", restart as "--restart JOB[:STEP]"
+}
 
 // Once jobs are running, removing one's files never holds up the others.
 claim before io.Folder.remove_tree(_, _, _) inside in_background, data_folder.recover { true }
@@ -51,6 +55,10 @@ fn run(options: Options) -> u8 {
     return report_error(exit_not_started, "line {e.line_number} of the deck: {e.problem}")
   }
 
+  requests = by_hand.parse_requests(options.restart, jobs) catch e {
+    return report_error(exit_not_started, "--restart: {e.problem}")
+  }
+
   data = io.Folder.open_or_create(options.data.path())
   _lock = data.lock(wait: 0s) catch io.Error { reason: :busy, .. } {
     return report_error(exit_not_started, "another run is using that data folder")
@@ -66,6 +74,7 @@ fn run(options: Options) -> u8 {
     data_path: options.data.path(),
     night: options.night,
     initiators: options.initiators,
+    requests,
   }
 
   (report, signal) = sockets.until_signal(stop_signals, time_to_stop, () => night.run(shift, jobs))

@@ -4,11 +4,13 @@ import io
 import tasks
 import ./background { in_background }
 import ./board { Board, Initiators }
+import ./by_hand { Requests }
 import ./data_folder { Night }
 import ./footprint { Clash }
 import ./job_log { JobLog }
 import ./jobs { Job }
 import ./kept_work { Work }
+import ./resume
 import ./runner { GivenUp, Stopped }
 import ./watch { ChangedOutside, Watch }
 import ./workspace { Workspace }
@@ -18,12 +20,19 @@ shared port Schedule = Board { try_start, end, has_ended, has_free_initiator }
 const job_ended = tasks.Notify.new()
 
 // Where and how the jobs run. `data_path` is the path of `data`.
-pub data Shift { data: read io.Folder, data_path: Path, night: Night, initiators: Initiators }
+pub data Shift {
+  data: read io.Folder,
+  data_path: Path,
+  night: Night,
+  initiators: Initiators,
+  requests: Requests,
+}
 
 table Ending | label: Str         | is_finished: Bool {
   finished   | "finished"         | true
   earlier    | "finished earlier" | true
   given_up   | "given up"         | false
+  rejected   | "rejected"         | false
   held       | "held"             | false
   stopped    | "stopped"          | false
 }
@@ -157,7 +166,13 @@ fn run_job(shift: Shift, job: Job, edit log: JobLog) -> Ending {
   var to_keep: Work? = none
   problem: Text? = {
     watch = in_background(() => Watch.begin(workspace))
-    history = runner.run_steps(workspace, watch, shift.data_path, edit log)
+    kept = if shift.requests.get(job.name) is some(request) and not job.steps.is_empty() {
+      resume.take_up(workspace, watch, shift.night, request, edit log) else return :rejected
+    } else {
+      Work { watch, history: [], outputs: [] }
+    }
+
+    history = runner.run_steps(workspace, kept, shift.data_path, edit log)
     in_background(() => data_folder.draft(workspace, history))
     in_background(() => watch.check_all(workspace, history))
     none

@@ -20,21 +20,21 @@ pub data Stopped {}
 // `outputs` has what each step in the history wrote, and then what a step that just failed did.
 // `restarted_at` is the step of the latest restart. The temporary files from before it are lost.
 type Progress {
-  history: List<Outcome> = [],
-  outputs: List<List<Output>> = [],
+  history: List<Outcome>,
+  outputs: List<List<Output>>,
   restarts: Size = 0,
-  restarted_at: ProofOnly<Size> = proof_only(0),
+  restarted_at: ProofOnly<Size>,
 }
 
 fn Progress.given_up(self, watch: Watch, reason: Str) -> GivenUp {
   GivenUp { reason, done: Work { watch, history: @history, outputs: @outputs[..@history.size] } }
 }
 
-// Runs the job in its workspace, and returns the outcome of every step. `data_path` is the path of
-// the workspace's data folder.
+// Runs the rest of the job after the `kept` work, which is in its workspace, and returns the
+// outcome of every step. `data_path` is the path of the workspace's data folder.
 pub fn run_steps(
   workspace: Workspace,
-  watch: Watch,
+  kept: Work,
   data_path: Path,
   edit log: JobLog,
 ) -> List<Outcome> {
@@ -56,7 +56,13 @@ pub fn run_steps(
   }
 
   job = workspace.job
-  var progress = Progress {}
+  watch = kept.watch
+  var progress = Progress {
+    history: kept.history,
+    outputs: kept.outputs,
+    restarted_at: proof_only(kept.history.size),
+  }
+
   while job.steps.get(progress.history.size) is some(step) {
     // Each failure so far has used one restart.
     invariant go_back.calls.size == progress.restarts <= job.max_restarts
@@ -188,7 +194,7 @@ fn go_back(workspace: Workspace, watch: Watch, edit progress: Progress, edit log
   progress.restarted_at = proof_only(plan.start)
 }
 
-fn explain_obstacle(job: Job, obstacle: Obstacle, edit log: JobLog) {
+pub fn explain_obstacle(job: Job, obstacle: Obstacle, edit log: JobLog) {
   reader = job.steps[obstacle.reader]
   who = if obstacle.reader == obstacle.start { "it" } else { "the later step {reader.name}" }
   needs = match obstacle.need {
@@ -282,7 +288,7 @@ fn report_files(workspace: Workspace, at: Size, outputs: [Output], edit log: Job
   }
 }
 
-fn describe(output: Output) -> Text {
+pub fn describe(output: Output) -> Text {
   match output.effect {
     :created(count) => "a new {output.file} of {count.with_noun("record", "records")}"
     :extended(count) => "an addition of {count.with_noun("record", "records")} to {output.file}"

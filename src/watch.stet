@@ -1,5 +1,7 @@
 // Notices when a file that a job would replace or delete is changed from outside. Other jobs can't
 // be the cause, since the job holds its files from start to end.
+//
+// Comparing two runs' watches also tells what has changed between them, whoever was the cause.
 import bytes { Bytes }
 import file_details
 import io
@@ -9,7 +11,7 @@ import ./jobs { Job, is_temporary }
 import ./restart
 import ./workspace { Workspace }
 
-// How each permanent file that a step changes was, when the job started.
+// How each permanent file that a step declares was, when the job started.
 pub type Watch { at_start: Map<Text, Sighting> }
 
 pub Watch is Bytes
@@ -39,15 +41,22 @@ pub data ChangedOutside { changes: List<Text> }
 
 pub fn Watch.begin(workspace: Workspace) -> Watch {
   var at_start = Map<Text, Sighting>()
-  for step in workspace.job.steps {
-    for file in step.creates + step.extends + step.deletes {
-      if not is_temporary(file) and not at_start.has(file) {
-        at_start[file] = look_at(workspace.data, file)
-      }
-    }
+  for file in workspace.job.files() {
+    if not is_temporary(file) { at_start[file] = look_at(workspace.data, file) }
   }
 
   Watch { at_start }
+}
+
+// What has happened between the starts of two watches, to the files that both have.
+pub fn Watch.changes_since(self, earlier: Watch) -> Changes {
+  var changes = Changes()
+  for file, now in @at_start {
+    before = earlier.at_start.get(file) else continue
+    if change_between(before, now) is some(change) { changes[file] = change }
+  }
+
+  changes
 }
 
 fn look_at(data: io.Folder, file: Str) -> Sighting {

@@ -1,0 +1,130 @@
+// Takes up a job's kept work at the step that the operator chose, and explains that in its log.
+import cores
+import io
+import ./background { in_background }
+import ./by_hand { Request, Ruling }
+import ./data_folder { Night }
+import ./job_log { JobLog }
+import ./jobs { Job }
+import ./kept_work { KeptStep, Work, history_of }
+import ./runner { describe, explain_obstacle }
+import ./watch { Changes, Watch }
+import ./workspace { Workspace }
+
+// Restores the steps before the chosen one. Returns none if the choice is wrong.
+pub fn take_up(
+  workspace: Workspace,
+  watch: Watch,
+  night: Night,
+  request: Request,
+  edit log: JobLog,
+) -> Work? {
+  job = workspace.job
+  (kept, changes) = find_kept(workspace, watch, night, request, edit log)
+
+  // Other jobs keep their time limits meanwhile.
+  ruling = cores.map([request], asked => by_hand.judge(job, kept, changes, asked))[0]
+  if ruling.verdict is not :allowed {
+    explain_rejection(job, kept, changes, ruling, edit log)
+    return none
+  }
+
+  explain_choice(job, kept, changes, ruling, edit log)
+  steps = kept[..ruling.start]
+  outputs = in_background(() => kept_work.restore(workspace, night, steps))
+  for at, step in steps {
+    log.detail(match step.outcome {
+      :ran(code) => "keep {step.name}, which ended with code {code}"
+      :skipped => "keep {step.name}, which was skipped"
+    })
+
+    for output in outputs[at] { log.detail("  keep {describe(output)}") }
+  }
+
+  for step in kept[ruling.start..] { log.detail("take back the kept step {step.name}") }
+
+  Work { watch, history: history_of(steps), outputs }
+}
+
+// Returns the kept steps, and what has changed since the job that kept them started.
+fn find_kept(
+  workspace: Workspace,
+  watch: Watch,
+  night: Night,
+  request: Request,
+  edit log: JobLog,
+) -> (List<KeptStep>, Changes) {
+  found = in_background(() => kept_work.find(workspace, night)) catch io.Error(e) {
+    if request != :at(0) { fail e }  // The first step is always allowed.
+    log.detail("its kept work can't be read: {e}")
+    none
+  }
+
+  contents = found else return ([], Changes())
+  (contents.steps, watch.changes_since(contents.watch))
+}
+
+fn explain_rejection(
+  job: Job,
+  kept: [KeptStep],
+  changes: Changes,
+  ruling: Ruling,
+  edit log: JobLog,
+) {
+  log.note("the job is rejected: {job.steps[ruling.start].name} is a wrong choice of restart step")
+  if ruling.verdict is :unsafe(obstacle) {
+    explain_obstacle(job, obstacle, edit log)
+  } else {
+    explain_barrier(job, kept, changes, ruling, edit log)
+  }
+
+  log.detail("the latest step that's allowed is {with_option(job, ruling.latest.start)}")
+}
+
+fn explain_choice(job: Job, kept: [KeptStep], changes: Changes, ruling: Ruling, edit log: JobLog) {
+  explain_barrier(job, kept, changes, ruling, edit log)
+  for obstacle in ruling.latest.obstacles { explain_obstacle(job, obstacle, edit log) }
+
+  latest = "the latest step that's allowed"
+  remark = if ruling.start == ruling.latest.start {
+    latest
+  } else {
+    "though {latest} is {job.steps[ruling.latest.start].name}"
+  }
+
+  log.note("RESTART by hand is at {job.steps[ruling.start].name}, {remark}")
+}
+
+fn explain_barrier(job: Job, kept: [KeptStep], changes: Changes, ruling: Ruling, edit log: JobLog) {
+  step = job.steps[ruling.limit]
+  reason: Text = match ruling.barrier {
+    :last_step => "it's the job's last step"
+    :not_kept => "it wasn't kept on this night"
+    :edited =>
+      "it has been edited, and {first_edit(kept[ruling.limit].statements, step.statements)}"
+    :stale(file) => {
+      "it's stale, as {file} has been {changes[file].name} since the given-up job started"
+    }
+  }
+
+  log.detail("can't restart after {step.name}: {reason}")
+}
+
+// Describes the first place at which two different lists of statements differ.
+fn first_edit(before: [Text], after: [Text]) -> Text {
+  for at, statement in before {
+    other = after.get(at) else return "no longer says `{statement}`"
+    if other != statement { return "says `{other}` where it said `{statement}`" }
+  }
+
+  "now also says `{after[before.size]}`"
+}
+
+expect first_edit(["a", "b"], ["a", "c", "b"]) == "says `c` where it said `b`"
+expect first_edit(["a", "b"], ["a"]) == "no longer says `b`"
+expect first_edit(["a"], ["a", "b"]) == "now also says `b`"
+
+fn with_option(job: Job, step: Size) -> Text {
+  name = job.steps[step].name
+  "{name}, so use --restart {job.name}:{name}"
+}

@@ -1,0 +1,164 @@
+// These tests run the real main, and restart its given-up jobs by hand.
+import server/scenarios { CommandResult, read_file, run_command, write_file }
+import ./fake_shell { Logbook }
+import ./main
+
+with Logbook = fake_shell.Entries {}
+
+fn on_a_machine(scene: fn()) {
+  scenarios.run(main.main, autostart: false, other_programs: _ => fake_shell.run(), () => {
+    write_file("data/CARDS", "ann\nbob\n")
+    write_file("data/TRAIL", "old\n")
+    scene()
+  })
+}
+
+// Runs a deck, and returns its log without the times and the indentation.
+fn run_deck(text: Str, exit_code: Int, options: Str = "") -> Text {
+  write_file("deck", text)
+  result = run_command("deck data {options}")
+  expect result.stderr == "" and result.exit_code == exit_code
+  lines = result.stdout.lines().map(line => if line.starts_with("  ") { line[13..] } else { line })
+  lines.map(line => line.trim()).join("\n")
+}
+
+const broken = """
+  job PAY
+  restarts 1
+  step EDIT
+    reads CARDS
+    creates HOURS
+    extends TRAIL
+    accepts 4
+    run copy CARDS HOURS; add TRAIL edit.$ATTEMPT; on 1 exit 12; exit 4
+  step WARN
+    skip if EDIT = 4
+    run exit 12
+  step SORT
+    reads HOURS
+    creates TEMP.SORTED
+    run copy HOURS TEMP.SORTED
+  step RATE
+    reads TEMP.SORTED
+    creates WAGES
+    extends TRAIL
+    run copy TEMP.SORTED WAGES; add TRAIL rate.$ATTEMPT
+  step POST
+    reads WAGES
+    extends LEDGER
+    run copy WAGES LEDGER; exit 13
+  job OTHER
+  step NOTE
+    extends TRAIL
+    run add TRAIL other
+  job AUDIT
+  step LOOK
+    reads LEDGER TRAIL
+  """
+
+const mended: Text = broken.replace("; exit 13", "").replace("restarts 1", "restarts 0")
+
+test "a right choice builds on the kept steps, and saves their changes with the new ones"
+    with scenarios {
+  expected = """
+    the job starts
+    can't restart after POST: it's the job's last step
+    RESTART by hand is at SORT, though the latest step that's allowed is POST
+    keep EDIT, which ended with code 4
+    keep a new HOURS of 2 records
+    keep an addition of 1 record to TRAIL
+    keep WARN, which was skipped
+    take back the kept step SORT
+    take back the kept step RATE
+    SORT starts
+    """
+
+  on_a_machine(() => {
+    expect run_deck(broken, 1).contains("AUDIT: held")
+    expect read_file("data/HOURS") is none and read_file("data/TRAIL") == "old\nother\n"
+
+    expect run_deck(mended, 0, "--restart PAY:SORT").contains(expected)
+    expect read_file("data/TRAIL") == "old\nother\nedit.2\nrate.1\n"
+    expect ["HOURS", "WAGES", "LEDGER"].all(file => read_file("data/{file}") == "ann\nbob\n")
+    expect run_deck(mended, 0, "--restart PAY:RATE").contains("PAY: finished earlier")
+  })
+}
+
+test "a wrong choice runs no step, holds later jobs, and says what rules it out" with scenarios {
+  (text, options, reason, latest) = each(
+    (mended, "RATE", "at RATE: it needs TEMP.SORTED from SORT, which is gone", "POST"),
+    (mended, "POST --night 2", "after EDIT: it wasn't kept on this night", "EDIT"),
+    (
+      mended.replace("accepts 4", "accepts 5"),
+      "POST",
+      "after EDIT: it has been edited, and says `accepts 5` where it said `accepts 4`",
+      "EDIT",
+    ),
+    (
+      "job FIX\nstep S\ncreates WAGES\n{mended}",
+      "POST",
+      "after RATE: it's stale, as WAGES has been made since the given-up job started",
+      "SORT",
+    ),
+  )
+
+  expected = """
+    PAY: rejected
+    the job starts
+    the job is rejected: {options.cut(' ').0} is a wrong choice of restart step
+    can't restart {reason}
+    the latest step that's allowed is {latest}, so use --restart PAY:{latest}
+
+    """
+
+  on_a_machine(() => {
+    _ = run_deck(broken, 1)
+    log = run_deck("{text}\njob LAST", 1, "--restart PAY:{options}")
+    expect log.replace(
+      "the job waits for FIX, which changes WAGES, a file that this job changes\n",
+      "",
+    ).contains(expected)
+    expect log.contains("AUDIT: held") and log.contains("LAST: finished")
+    expect read_file("data/HOURS") is none and read_file("data/LEDGER") is none
+  })
+}
+
+test "a job or step that isn't in the deck, or a job named twice, refuses the run" with scenarios {
+  (options, problem) = each(
+    ("PAI", "the deck has no job named `PAI`"),
+    ("OTHER --restart PAY:SROT", "PAY has no step named `SROT`"),
+    ("PAY:NOTE", "PAY has no step named `NOTE`"),
+    ("PAY:", "PAY has no step named ``"),
+    ("PAY:EDIT --restart OTHER --restart PAY", "PAY is named twice"),
+  )
+
+  on_a_machine(() => {
+    write_file("deck", broken)
+    expect run_command("deck data --restart {options}")
+      == CommandResult { exit_code: 2, stderr: "restart: --restart: {problem}\n" }
+    expect read_file("data/TRAIL") == "old\n"
+  })
+}
+
+test "with nothing kept, or without the option, a job begins at its first step" with scenarios {
+  on_a_machine(() => {
+    log = run_deck("{broken}\njob EMPTY", 1, "--restart PAY --restart OTHER:NOTE --restart EMPTY")
+    expect log.contains("RESTART by hand is at EDIT, the latest")
+      and log.contains("EMPTY: finished")
+    expect run_deck(mended, 1).contains("the job starts\nEDIT starts")
+
+    // That run's work has replaced the first one's, though it has no steps.
+    expect run_deck(mended, 1, "--restart PAY:POST").contains("after EDIT: it wasn't kept")
+  })
+}
+
+test "kept work that can't be read only lets a job begin at its first step" with scenarios {
+  on_a_machine(() => {
+    _ = run_deck(broken, 1)
+    write_file("data/.restart/kept/1.PAY", "damaged")
+    log = run_deck(mended, 1, "--restart {each("PAY", "PAY:POST")}")
+    expect log.contains("PAY: given up") and log.contains("kept/1.PAY")
+    expect not log.contains("EDIT starts")
+    _ = run_deck(mended.replace("restarts 0", ""), 0, "--restart PAY:EDIT")
+  })
+}
