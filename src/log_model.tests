@@ -75,7 +75,7 @@ fn play(job: DrawnJob, edit files: Files) -> Story {
 
     given = files_after(job, kept, files)
     if step.reads.first_where(file => not given.has(file)) is some(file) {
-      return given_up(lines, kept, "{step.name} reads {file}, which doesn't exist")
+      return given_up(job, lines, kept, attempt, "{step.name} reads {file}, which doesn't exist")
     }
 
     code = step.codes[attempt - 1]
@@ -91,14 +91,10 @@ fn play(job: DrawnJob, edit files: Files) -> Story {
     lines.push("{step.name} FAILS: it ended with code {code}, and the highest it accepts is 4")
     if attempt > job.restarts {
       limit = job.restarts.with_noun("restart", "restarts")
-      return given_up(lines, kept, "it's allowed {limit}, and has none left")
+      return given_up(job, lines, kept, attempt, "it's allowed {limit}, and has none left")
     }
 
-    // Those from an earlier attempt were lost when it failed.
-    for (file, writer) in temporary_files(job, kept) {
-      if kept[writer].attempt == attempt { lines.push("the temporary file {file} is lost") }
-    }
-
+    lines.append(losses(job, kept, attempt))
     start = choose_restart(job, kept, edit lines)
     choice = "S{start}, the latest step from which no lost file is needed"
     lines.push("RESTART {attempt} of {job.restarts} is at {choice}")
@@ -112,13 +108,27 @@ fn play(job: DrawnJob, edit files: Files) -> Story {
   Story { ending: :finished, lines: lines + ["the job finishes, and its changes are saved"] }
 }
 
-fn given_up(lines: List<Text>, kept: [Run], reason: Str) -> Story {
-  last: List<Text> = [
+fn given_up(job: DrawnJob, lines: List<Text>, kept: [Run], attempt: Int, reason: Str) -> Story {
+  var last: List<Text> = [
     "the job is given up: {reason}",
     "its permanent files are as they were before it started",
     "it keeps {kept.size.with_noun("step", "steps")} from before S{kept.size}",
   ]
+
+  last.append(losses(job, kept, attempt))
+  start = choose_restart(job, kept, edit last)
+  last.push(
+    "the latest safe step is S{start}, so use --restart {job.name}:S{start} once it's mended"
+  )
+
   Story { ending: :given_up, lines: lines + last }
+}
+
+// The temporary files from an earlier attempt were lost when it failed.
+fn losses(job: DrawnJob, kept: [Run], attempt: Int) -> List<Text> {
+  temporary_files(job, kept)
+    .filter(((_, writer)) => kept[writer].attempt == attempt)
+    .map(((file, _)) => "the temporary file {file} is lost")
 }
 
 fn is_met(skip: DrawnSkip, kept: [Run]) -> Bool {

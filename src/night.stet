@@ -204,7 +204,7 @@ fn run_job(shift: Shift, job: Job, edit log: JobLog) -> Ending {
 
   if not ending.is_finished { log.detail(aftermath) }
   if ending is :given_up and to_keep is some(work) {
-    keep_work(workspace, shift.night, work, edit log)
+    resume.set_aside(workspace, shift.night, work, edit log)
   }
 
   as_cleanup(() => in_background(() => workspace.clear())) catch e {
@@ -212,17 +212,6 @@ fn run_job(shift: Shift, job: Job, edit log: JobLog) -> Ending {
   }
 
   ending
-}
-
-// If this fails, the job has only lost its chance of a shorter rerun, so the others go on.
-fn keep_work(workspace: Workspace, night: Night, work: Work, edit log: JobLog) {
-  as_cleanup(() => in_background(() => kept_work.keep(workspace, night, work))) catch e {
-    log.detail("keeping its work fails: {e}")
-    return
-  }
-
-  next = workspace.job.steps[work.history.size]
-  log.detail("it keeps {work.history.size.with_noun("step", "steps")} from before {next.name}")
 }
 
 fn save_changes(workspace: Workspace, night: Night, edit log: JobLog) {

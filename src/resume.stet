@@ -1,4 +1,5 @@
-// Takes up a job's kept work at the step that the operator chose, and explains that in its log.
+// Sets a given-up job's work aside, takes it up again at the step that the operator chose, and
+// explains both in the job's log.
 import cores
 import io
 import ./background { in_background }
@@ -7,9 +8,32 @@ import ./data_folder { Night }
 import ./job_log { JobLog }
 import ./jobs { Job }
 import ./kept_work { KeptStep, Work, history_of }
+import ./restart
 import ./runner { describe, explain_obstacle }
 import ./watch { Changes, Watch }
 import ./workspace { Workspace }
+
+// Keeps the work, and says where the job could be restarted. If keeping it fails, the job has only
+// lost its chance of a shorter rerun, so the others go on.
+pub fn set_aside(workspace: Workspace, night: Night, work: Work, edit log: JobLog) {
+  lost = as_cleanup(() => in_background(() => {
+    files = workspace.lose_temporary_files(work.history)
+    kept_work.keep(workspace, night, work)
+    files
+  })) catch e {
+    log.detail("keeping its work fails: {e}")
+    return
+  }
+
+  job = workspace.job
+  count = work.history.size
+  log.detail("it keeps {count.with_noun("step", "steps")} from before {job.steps[count].name}")
+  for file in lost { log.detail("the temporary file {file} is lost") }
+
+  plan = cores.map([work.history], history => restart.plan(job, history))[0]
+  for obstacle in plan.obstacles { explain_obstacle(job, obstacle, edit log) }
+  log.detail("the latest safe step is {with_option(job, plan.start)} once it's mended")
+}
 
 // Restores the steps before the chosen one. Returns none if the choice is wrong.
 pub fn take_up(

@@ -58,6 +58,26 @@ const broken = """
 
 const mended: Text = broken.replace("; exit 13", "").replace("restarts 1", "restarts 0")
 
+test "a job that's given up names its latest safe step, and the option to give" with scenarios {
+  fault = each("run exit 12", "reads RATES")
+  expected = """
+    its permanent files are as they were before it started
+    it keeps 3 steps from before RATE
+    the temporary file TEMP.T is lost
+    can't restart at RATE: it needs TEMP.T from SORT, which is gone
+    can't restart at IDLE: the later step RATE needs TEMP.T from SORT, which is gone
+    the latest safe step is SORT, so use --restart PAY:SORT once it's mended
+
+    """
+
+  text =
+    "job PAY\nrestarts 0\nstep EDIT\nstep SORT\ncreates TEMP.T\nstep IDLE\nstep RATE\nreads TEMP.T"
+  on_a_machine(() => {
+    expect run_deck("{text}\n{fault}", 1).contains(expected)
+    expect not run_deck(text, 0, "--restart PAY:SORT").contains("EDIT starts")
+  })
+}
+
 test "a right choice builds on the kept steps, and saves their changes with the new ones"
     with scenarios {
   expected = """
