@@ -15,8 +15,8 @@ pub table Ending | label: Str {
 
 pub data Story { ending: Ending, lines: List<Text> }
 
-// A step that was skipped has no code.
-data Run { attempt: Int, code: Int? }
+// A step that was skipped has no code. One that's restored was kept by an earlier run of the job.
+pub data Run { attempt: Int, code: Int?, is_restored: Bool = false }
 
 // Returns the permanent files after the night, and each job's story.
 pub fn outcome(night: DrawnNight, take before: Files) -> (Files, List<Story>) {
@@ -29,7 +29,10 @@ pub fn outcome(night: DrawnNight, take before: Files) -> (Files, List<Story>) {
       }
     }
 
-    stories.push(if is_held { Story { ending: :held, lines: [] } } else { play(job, edit files) })
+    var kept = List<Run>()
+    stories.push(
+      if is_held { Story { ending: :held, lines: [] } } else { play(job, edit kept, edit files) }
+    )
   }
 
   (files, stories)
@@ -62,9 +65,9 @@ pub fn reasons_to_hold(job: DrawnJob, other: DrawnJob) -> List<Text> {
   reasons(job, other, ["reads", "extends"])
 }
 
-// Runs the job, and changes the files if it finishes.
-fn play(job: DrawnJob, edit files: Files) -> Story {
-  var lines: List<Text> = ["the job starts"], kept = List<Run>(), attempt = 1
+// Runs the rest of the job after `kept`, and changes the files if it finishes.
+pub fn play(job: DrawnJob, edit kept: List<Run>, edit files: Files) -> Story {
+  var lines: List<Text> = ["the job starts"], attempt = 1
   while job.steps.get(kept.size) is some(step) {
     if step.skips.first_where(skip => is_met(skip, kept)) is some(skip) {
       cause = "S{skip.step} ended with code {kept[skip.step].code else panic("it was skipped")}"
@@ -124,10 +127,10 @@ fn given_up(job: DrawnJob, lines: List<Text>, kept: [Run], attempt: Int, reason:
   Story { ending: :given_up, lines: lines + last }
 }
 
-// The temporary files from an earlier attempt were lost when it failed.
+// The temporary files from an earlier attempt or run were lost when it failed.
 fn losses(job: DrawnJob, kept: [Run], attempt: Int) -> List<Text> {
   temporary_files(job, kept)
-    .filter(((_, writer)) => kept[writer].attempt == attempt)
+    .filter(((_, writer)) => kept[writer].attempt == attempt and not kept[writer].is_restored)
     .map(((file, _)) => "the temporary file {file} is lost")
 }
 
@@ -185,7 +188,7 @@ fn choose_restart(job: DrawnJob, kept: [Run], edit lines: List<Text>) -> Int {
 }
 
 // Plays on from these runs in every way, a step at a time, until one needs a file that's lost.
-fn objection(job: DrawnJob, kept: [Run]) -> List<Text>? {
+pub fn objection(job: DrawnJob, kept: [Run]) -> List<Text>? {
   var ways: List<List<Run>> = [kept]
   for at in kept.size..job.steps.size {
     step = job.steps[at]

@@ -1,11 +1,15 @@
 // These tests run the real main on drawn nights, and read the whole log.
+import random
 import sim
 import unix
-import server/scenarios { power_loss, read_file, run_command, start_command, wait, write_file }
+import server/scenarios {
+  power_loss, read_file, remove_file, run_command, start_command, wait, write_file,
+}
 import ./drawn { DrawnNight }
 import ./fake_shell { Logbook }
 import ./log_model { Files, Story }
 import ./main
+import ./resume_model { Choice, Expected, World }
 import ./timeline { Sighting }
 
 with Logbook = fake_shell.Entries {}
@@ -148,4 +152,101 @@ test "the drawn nights have every kind of event" {
 
   expect stories.any(story => story.ending == :held)
   expect stories.any(story => story.ending == :finished and has_a_changed_code(story))
+}
+
+// What happens before a run and in it, by the model. `edits` has the files that are changed by
+// hand.
+data Round {
+  night: DrawnNight,
+  edits: List<(Text, List<Text>?)>,
+  choices: List<Choice>,
+  expected: List<Expected>,
+  files: Files,
+}
+
+fn draw_rounds(seed: u64) -> List<Round> {
+  var night = drawn.night(seed), world = World(first_files()), rng = random.new(~seed)
+  var rounds = List<Round>()
+  for number in 0..4 {
+    var edits = List<(Text, List<Text>?)>()
+    for file in drawn.permanent_files {
+      match rng.below(12) {
+        0 => _ = world.files.swap_remove(file)
+        1 | 2 | 3 => world.files.get_or_insert(file, []).push("hand.{number}")
+        else => continue
+      }
+
+      world.note_change(file)
+      edits.push((file, world.files.get(file)))
+    }
+
+    choices = world.mend(edit night, edit rng)
+    expected = world.run_night(night, choices)
+    rounds.push(Round { night, edits, choices, expected, files: world.files })
+  }
+
+  rounds
+}
+
+fn run_round(round: Round) {
+  for (file, contents) in round.edits {
+    if contents is some(records) {
+      write_file("data/{file}", records.join("\n") + "\n")
+    } else {
+      remove_file("data/{file}")
+    }
+  }
+
+  var options = "--initiators {round.night.initiators}"
+  for at, choice in round.choices {
+    if choice is :latest { options.add(" --restart J{at}") }
+    if choice is :at(step) { options.add(" --restart J{at}:S{step}") }
+  }
+
+  write_file("deck", round.night.deck_text())
+  signed_before = Logbook.all().size
+  result = run_command("deck data {options}")
+  signed = Logbook.all()[signed_before..]
+  sections = result.stdout.split_text("\n\n").list()
+  for at, expected in round.expected {
+    part = timeline.parse_part(sections[at])
+    expect part.heading == "J{at}: {expected.label}"
+    expect part.lines.map(line => line.text).last_items(expected.last_lines.size)
+      == expected.last_lines
+    for remark in expected.remarks { expect sections[at].contains(remark) }
+
+    // Each command signs as it begins and as it ends.
+    started = expected.last_lines.filter_map(line => line.strip_suffix(" starts"))
+    expect signed.filter(entry => entry.job == "J{at}").map(entry => entry.step)
+      == started.flat_map(step => [Text(step), Text(step)])
+  }
+
+  all_finished = round.expected.all(expected => expected.label.starts_with("finished"))
+  expect result.stderr == "" and result.exit_code == if all_finished { 0 } else { 1 }
+  expect saved_files() == round.files
+}
+
+test "mends, hand edits and restarts by hand, in any mix, match the model" (seed: u64)
+    with scenarios {
+  set_time_limit(120s)
+  rounds = draw_rounds(seed)
+  with_night(rounds[0].night, () => {
+    for round in rounds { run_round(round) }
+  })
+}
+
+test "the drawn restarts by hand have every kind of event" {
+  var results = List<Expected>()
+  for seed in 0..100 {
+    results.append(draw_rounds(u64(seed)).flat_map(round => round.expected))
+  }
+
+  for label in ["finished", "given up", "rejected"] {
+    remarks = results.filter(result => result.label == label).flat_map(result => result.remarks)
+    for event in ["wasn't kept", "it has been edited", "it's stale", "which is gone"] {
+      expect remarks.any(remark => remark.contains(event))
+    }
+
+    expect remarks.has("keep S1, which was skipped") == (label != "rejected")
+  }
 }

@@ -1,0 +1,137 @@
+// A slow, plain model of a night that's run several times, with mends and restarts by hand between.
+//
+// It keeps no records for a given-up job. A kept step is just worked out again, on the files as
+// they are when the job is restarted.
+import random
+import ./drawn { DrawnJob, DrawnNight, DrawnStep }
+import ./log_model { Files, Run }
+
+// `editions` tells apart the versions of each file that exists.
+pub data World {
+  files: Files,
+  editions: Map<Text, Int> = Map(),
+  last_edition: Int = 0,
+  kept: Map<Text, Kept> = Map(),
+  finished: List<Text> = [],
+}
+
+// `editions` is from when the job started.
+pub data Kept { steps: List<DrawnStep>, runs: List<Run>, editions: Map<Text, Int> }
+
+pub type Choice = unnamed | latest | at(Int)
+
+// A job's part of the log has this label, says each of `remarks`, and ends with `last_lines`.
+pub data Expected { label: Text, remarks: List<Text> = [], last_lines: List<Text> = [] }
+
+pub fn World.new(take files: Files) -> World {
+  var world = World { files }
+  for file in drawn.permanent_files { world.note_change(file) }
+  world
+}
+
+pub fn World.note_change(edit self, file: Text) {
+  @last_edition += 1
+  if @files.has(file) { @editions[file] = @last_edition } else { _ = @editions.swap_remove(file) }
+}
+
+// Gives the ticket's three rules, in its order. Returns the words for one that's broken.
+fn World.fault(self, job: DrawnJob, start: Int) -> Text? {
+  if start == 0 { return none }
+  kept = @kept.get(job.name) else return "after S0: it wasn't kept"
+  for at in 0..start {
+    step = job.steps[at]
+    if at >= kept.runs.size { return "after S{at}: it wasn't kept" }
+    if kept.steps[at] != step { return "after S{at}: it has been edited" }
+    if kept.runs[at].code is none { continue }
+    for file in step.reads + step.creates + step.deletes {
+      if @editions.get(file) != kept.editions.get(file) {
+        return "after S{at}: it's stale, as {file} has been"
+      }
+    }
+  }
+
+  (try log_model.objection(job, kept.runs[..start]))[0]
+}
+
+pub fn World.run_night(edit self, night: DrawnNight, choices: [Choice]) -> List<Expected> {
+  var results = List<Expected>()
+  for at, job in night.jobs {
+    is_held = night.jobs[..at].any(other => {
+      not @finished.has(other.name) and not log_model.reasons_to_hold(job, other).is_empty()
+    })
+
+    results.push(
+      if @finished.has(job.name) {
+        Expected { label: "finished earlier" }
+      } else if is_held {
+        Expected { label: "held" }
+      } else {
+        @run_job(job, choices[at])
+      }
+    )
+  }
+
+  results
+}
+
+fn World.run_job(edit self, job: DrawnJob, choice: Choice) -> Expected {
+  var latest = job.steps.size - 1
+  while @fault(job, latest) is not none { latest -= 1 }
+  start = match choice {
+    :unnamed => 0
+    :latest => latest
+    :at(step) => step
+  }
+
+  if @fault(job, start) is some(reason) {
+    advice = "the latest step that's allowed is S{latest}, so use --restart {job.name}:S{latest}"
+    return Expected { label: "rejected", remarks: [reason], last_lines: [advice] }
+  }
+
+  var remarks = List<Text>(), runs = List<Run>()
+  if choice is not :unnamed { remarks.push("RESTART by hand is at S{start},") }
+  if choice is :latest {
+    for later in start + 1..job.steps.size {
+      remarks.push(@fault(job, later) else panic("allowed"))
+    }
+  }
+
+  for at in 0..start {
+    run = @kept[job.name].runs[at]
+    runs.push(Run { ..run, is_restored: true })
+    ending = if run.code is some(code) { "ended with code {code}" } else { "was skipped" }
+    remarks.push("keep S{at}, which {ending}")
+  }
+
+  story = log_model.play(job, edit runs, edit @files)
+  if story.ending == :finished {
+    @finished.push(job.name)
+    for at, step in job.steps {
+      if runs[at].code is none { continue }
+      for file in step.writes() + step.deletes { @note_change(file) }
+    }
+  } else {
+    @kept[job.name] = Kept { steps: job.steps, runs, editions: @editions }
+  }
+
+  Expected { label: story.ending.label, remarks, last_lines: story.lines[1..] }
+}
+
+// Mends most of the steps that failed, and edits a few others. Returns the operator's choices.
+pub fn World.mend(self, edit night: DrawnNight, edit rng: random.Rng) -> List<Choice> {
+  for edit job in night.jobs {
+    if @finished.has(job.name) { continue }
+    job.restarts = rng.below(job.restarts + 1)
+    failed = @kept.get(job.name)?.runs.size
+    for at, edit step in job.steps {
+      if at == failed and rng.below(4) > 0 { step.codes.fill(4 * rng.below(2)) }
+      if rng.below(12) == 0 { step.minutes += 1 }
+    }
+  }
+
+  night.jobs.map(job => match rng.below(6) {
+    0 => Choice.unnamed
+    1 | 2 => :latest
+    else => :at(rng.below(job.steps.size))
+  })
+}
