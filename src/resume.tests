@@ -1,5 +1,10 @@
 // These tests run the real main, and restart its given-up jobs by hand.
-import server/scenarios { CommandResult, read_file, run_command, write_file }
+import sim
+import unix
+import server/scenarios {
+  CommandResult, power_loss, read_file, run_command, set_disk_fault, start_command, wait,
+  write_file,
+}
 import ./fake_shell { Logbook }
 import ./main
 
@@ -180,5 +185,103 @@ test "kept work that can't be read only lets a job begin at its first step" with
     expect log.contains("PAY: given up") and log.contains("kept/1.PAY")
     expect not log.contains("EDIT starts")
     _ = run_deck(mended.replace("restarts 0", ""), 0, "--restart PAY:EDIT")
+  })
+}
+
+// EDIT's record shows whether it was kept, since it only passes on a second attempt.
+fn expect_each_record_once() {
+  power_loss()
+  expect read_file("data/TRAIL") == "old\nother\nedit.2\nrate.1\n"
+  expect read_file("data/LEDGER") == "ann\nbob\n"
+}
+
+test "kept work outlasts a rejection, a stop, a kill and a change from outside" with scenarios {
+  on_a_machine(() => {
+    _ = run_deck(broken, 1)
+    _ = run_deck(mended, 1, "--restart PAY:RATE")
+
+    write_file("deck", mended.replace("run copy HOURS", "run sleep 60; copy HOURS"))
+    process = start_command("deck data {each("--restart PAY:SORT", "--restart PAY:WARN")}")
+    wait(30s)
+    (signal, exit_code) = each<(unix.SignalKind?, Int)>((:term, 143), (:kill, 137), (none, 1))
+    if signal is some(kind) { process.signal(kind) } else { write_file("data/LEDGER", "") }
+    expect process.wait_for_exit(1m) == exit_code
+
+    // Even the steps that were taken back are still there.
+    expect run_deck(mended, 0, "--restart PAY").contains("RESTART by hand is at POST,")
+    expect read_file("data/TRAIL") == "old\nother\nedit.2\nrate.2\n"
+    expect read_file("data/LEDGER") == "ann\nbob\n"
+  })
+}
+
+test "a kill at any moment of a restart leaves the old kept work or the new, or saves it once"
+    with scenarios {
+  set_time_limit(120s)
+  last_operation = 1000
+  operation = each(1..=last_operation)
+  text = each(mended, broken.replace("restarts 1", "restarts 0"))
+  on_a_machine(() => {
+    _ = run_deck(broken, 1)
+    write_file("deck", text)
+    (_, killed) = sim.pause_at_file_operation(
+      operation,
+      1m,
+      () => run_command("deck data --restart PAY:SORT"),
+      process => sim.kill(process),
+    )
+
+    if operation == last_operation { expect killed is none }  // So every moment was tried.
+    _ = run_deck(mended, 0, "--restart PAY:SORT")
+    expect_each_record_once()
+  })
+}
+
+test "whatever fails during a restart by hand, each kept record is saved once" with scenarios {
+  set_time_limit(120s)
+  text = each(mended, broken.replace("restarts 1", "restarts 0"))
+  on_a_machine(() => {
+    _ = run_deck(broken, 1)
+    power_loss()
+    write_file("deck", text)
+    _ = simulate(() => run_command("deck data --restart PAY:SORT"))
+
+    _ = run_deck(mended, 0, "--restart PAY:SORT")
+    expect_each_record_once()
+  })
+}
+
+test "jobs that have kept additions to one file each save theirs once, in any order of tasks"
+    with scenarios {
+  names: List<Text> = ["A", "B", "C"]
+  jobs = names.map(name => {
+    first = "step ADD\nextends TRAIL {name}\nrun add TRAIL {name}.$ATTEMPT; on 1 exit 1"
+    "job {name}\n{first}\nstep USE\nreads RATES"
+  })
+
+  on_a_machine(() => {
+    _ = run_deck(jobs.join("\n"), 1)
+    write_file("data/TRAIL", "by hand")
+    write_file("data/RATES", "")
+    text = jobs.reversed().join("\n")
+    log = simulate(only: [], () => run_deck(text, 0, "--restart A --restart B:USE --restart C"))
+    expect read_file("data/TRAIL") == "by hand\nC.2\nB.2\nA.2\n" and not log.contains("ADD starts")
+    expect log.count("to TRAIL, after a newline was supplied for its last one") == 1
+  })
+}
+
+test "a job whose work can't be kept says so, and leaves its older work" with scenarios {
+  on_a_machine(() => {
+    _ = run_deck(broken, 1)
+    write_file("deck", "job PAY\nrestarts 0\nstep S\nrun sleep 60; exit 1")
+    process = start_command("deck data")
+    wait(30s)
+    set_disk_fault(:full)
+    expect process.wait_for_exit(1m) == 1
+    set_disk_fault(:ok)
+
+    log = process.stdout()
+    expect log.contains("keeping its work fails") and not log.contains("--restart")
+    _ = run_deck(mended, 0, "--restart PAY:SORT")
+    expect_each_record_once()
   })
 }
