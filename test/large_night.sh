@@ -55,3 +55,26 @@ grep -q 'RESTART 1 of 2 is at MAKE, the latest step from which no lost file is n
 grep -q 'RESTART 1 of 2 is at S1,' log
 for ledger in $(seq 10); do seq $ledger 10 $jobs | diff - data/LEDGER$((ledger % 10)); done
 seq 5000001 | cmp - data/BIG
+
+# On the next night every job is given up at its last step, and then restarted there by hand. LONG
+# keeps 254 steps, and BIG keeps five million new records and a copy of the old ones.
+{
+  for job in $(seq $jobs); do
+    printf 'job J%s\nstep POST\nextends KEPT\nrun echo %s >> KEPT\nstep LAST\nreads GO\n' $job $job
+  done
+  echo 'job LONG'
+  for step in $(seq 254); do printf 'step S%s\nextends LONG\nrun echo %s >> LONG\n' $step $step; done
+  printf 'step LAST\nreads GO\n'
+  printf 'job BIG\nstep COPY\nreads BIG\ncreates COPY\nrun cp BIG COPY\n'
+  printf 'step S\nextends HUGE\nrun seq 2 5000001 >> HUGE\nstep LAST\nreads GO\n'
+} > deck
+
+"$PROGRAM" deck data --night 2 > log || [ $? = 1 ]
+touch data/GO
+printf 1 > data/HUGE
+"$PROGRAM" deck data --night 2 $(sed -n 's/^job /--restart /p' deck) > log
+[ "$(grep -c 'RESTART by hand is at LAST,' log)" = $((jobs + 2)) ]
+seq $jobs | diff - data/KEPT
+seq 254 | diff - data/LONG
+cmp data/BIG data/COPY
+cmp data/BIG data/HUGE
