@@ -1,5 +1,5 @@
 // Judges the step at which the operator asks to restart a job, given the work that it has kept.
-import ./history { Outcome, is_possible }
+import ./history { Outcome, has_only_accepted_codes, is_possible, obeys_skips }
 import ./jobs { Job }
 import ./kept_work { KeptStep, history_of }
 import ./restart { Obstacle, Plan }
@@ -41,9 +41,70 @@ pub type Verdict = allowed | past_the_barrier | unsafe(Obstacle)
 // goes back from there to the latest step that's allowed.
 pub data Ruling { start: Size, verdict: Verdict, limit: Size, barrier: Barrier, latest: Plan }
 
+// Whether the step was kept in this place with these statements, and isn't stale.
+pub spec fn is_intact(job: Job, kept: [KeptStep], changes: Changes, at: Int) -> Bool {
+  0 <= at < kept.size
+    and at < job.steps.size
+    and kept[at].statements == job.steps[at].statements
+    and (kept[at].outcome is :skipped or every file: Text {
+      step = job.steps[at]
+      if step.reads.has(file) or step.creates.has(file) or step.deletes.has(file) {
+        not changes.has(file)
+      }
+    })
+}
+
+// Whether the steps before `start` can be built on. Their outcomes come from the disk, so those
+// have to be ones that the job could have had.
+spec fn is_within_reach(
+  job: Job,
+  kept: [KeptStep],
+  history: [Outcome],
+  changes: Changes,
+  start: Int,
+) -> Bool {
+  0 <= start < job.steps.size
+    and start <= history.size
+    and (every at in 0..start { is_intact(job, kept, changes, at) })
+    and obeys_skips(job, history[..start])
+    and has_only_accepted_codes(job, history[..start])
+}
+
+spec fn is_allowed(
+  job: Job,
+  kept: [KeptStep],
+  history: [Outcome],
+  changes: Changes,
+  start: Int,
+) -> Bool {
+  is_within_reach(job, kept, history, changes, start) and restart.is_cleared(job, history[..start])
+}
+
 // `changes` has the permanent files that have changed since the given-up job started.
 pub fn judge(job: Job, kept: [KeptStep], changes: Changes, request: Request) -> Ruling {
   require not job.steps.is_empty()
+
+  spec codes = history_of(kept)
+
+  // The step that's asked for is granted just when it's allowed, and the default is the latest one.
+  claim result.start == if request is :at(step) { step } else { result.latest.start }
+  claim (result.verdict is :allowed) == is_allowed(job, kept, codes, changes, result.start)
+  claim is_allowed(job, kept, codes, changes, result.latest.start)
+  claim every later in result.latest.start + 1..job.steps.size {
+    not is_allowed(job, kept, codes, changes, later)
+  }
+
+  // The harm that it must never do is to build on an edited or stale step, or lead to a lost file.
+  claim if result.verdict is :allowed {
+    result.start <= kept.size
+      and (every at in 0..result.start { is_intact(job, kept, changes, at) })
+      and restart.is_safe(job, codes[..result.start])
+  }
+
+  // Nor may it turn a choice down for nothing.
+  claim if result.verdict is :unsafe(obstacle) {
+    result.start <= kept.size and obstacle.is_true(job, codes[..result.start])
+  }
 
   history = history_of(kept)
   (limit, barrier) = first_barrier(job, kept, history, changes)
@@ -72,6 +133,11 @@ fn first_barrier(
   changes: Changes,
 ) -> (Size, Barrier) {
   require not job.steps.is_empty() and history.size == kept.size
+  proved require every at, step in kept { history[at] == step.outcome }
+  claim is_within_reach(job, kept, history, changes, result.0)
+  claim every later in result.0 + 1..job.steps.size {
+    not is_within_reach(job, kept, history, changes, later)
+  }
 
   last = job.steps.size - 1
   for at in 0..last {

@@ -37,6 +37,10 @@ pub spec fn has_only_accepted_codes(job: Job, history: [Outcome]) -> Bool {
 
 // Whether the step could have this outcome after this history.
 pub fn is_possible(step: Step, history: [Outcome], outcome: Outcome) -> Bool {
+  claim result
+    == ((outcome is :skipped) == is_skipped(step, history)
+      and if outcome is :ran(code) { code <= step.highest_accepted })
+
   match outcome {
     :skipped => skip_reason(step, history) is not none
     :ran(code) => skip_reason(step, history) is none and code <= step.highest_accepted

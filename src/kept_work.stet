@@ -27,7 +27,11 @@ pub data KeptStep { name: Text, statements: List<Text>, outcome: Outcome, files:
 // just the addition, which can go after whatever the file holds later.
 pub data Piece { file: Text, mode: Permissions, at: Size, size: Size }
 
-pub fn history_of(steps: [KeptStep]) -> List<Outcome> { steps.map(step => step.outcome) }
+pub fn history_of(steps: [KeptStep]) -> List<Outcome> {
+  claim result.size == steps.size and every at, step in steps { result[at] == step.outcome }
+
+  steps.map(step => step.outcome)
+}
 
 // Saves the work, in place of any that the job has kept on this night.
 pub fn keep(workspace: Workspace, night: Night, work: Work) {

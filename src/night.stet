@@ -160,6 +160,15 @@ fn run_job(shift: Shift, job: Job, edit log: JobLog) -> Ending {
     after data_folder.draft(_, history) returned _ { Watch.check_all(history: history) returned _ }
   }
 
+  // A wrong choice of restart step runs no step, and a right one goes on from what was restored.
+  claim before runner.run_steps(_, kept, _, _) {
+    if shift.requests.has(job.name) and not job.steps.is_empty() {
+      any resume.take_up returned some(work) { work.history == kept.history }
+    } else {
+      kept.history.is_empty()
+    }
+  }
+
   workspace = Workspace { data: shift.data, job }
   log.note("the job starts")
   var aftermath = "its permanent files are as they were before it started"

@@ -47,7 +47,7 @@ spec fn can_be_skipped(job: Job, kept: [Outcome], at: Int) -> Bool {
 }
 
 // Whether all that the obstacle says is so.
-spec fn Obstacle.is_true(self, job: Job, kept: [Outcome]) -> Bool {
+pub spec fn Obstacle.is_true(self, job: Job, kept: [Outcome]) -> Bool {
   @start == kept.size
     and is_obstacle(job, kept, @reader, @file, @writer)
     and if @need is :assumed {
@@ -87,6 +87,12 @@ spec fn cannot_be_skipped(job: Job, step: Step, kept: [Outcome]) -> Bool {
   }
 }
 
+// Whether a restart may begin at the step after `kept`. It's then safe, and a safe one is only
+// turned down by the cautious rule.
+pub spec fn is_cleared(job: Job, kept: [Outcome]) -> Bool {
+  kept.size <= job.steps.size and (kept.is_empty() or obstacle_to(job, kept) is none)
+}
+
 // Returns the latest safe restart for a job that failed in the step after this history.
 pub fn plan(job: Job, history: [Outcome]) -> Plan {
   require history.size < job.steps.size
@@ -97,6 +103,10 @@ pub fn plan(job: Job, history: [Outcome]) -> Plan {
   claim every at, found in result.obstacles {
     found.start == history.size - at and found.is_true(job, history[..found.start])
   }
+
+  // So a job that was restarted at some step never goes back before it.
+  claim is_cleared(job, history[..result.start])
+  claim every later in result.start + 1..=history.size { not is_cleared(job, history[..later]) }
 
   effects = futures.effects(job)
   var obstacles = List<Obstacle>()
@@ -111,6 +121,7 @@ pub fn plan(job: Job, history: [Outcome]) -> Plan {
 // Says why a restart can't begin at the step after `kept`, if it can't.
 pub fn obstacle_to(job: Job, kept: [Outcome]) -> Obstacle? {
   require kept.size <= job.steps.size
+  claim if result is some(found) { found.is_true(job, kept) } else { is_safe(job, kept) }
 
   find_obstacle(job, kept, futures.effects(job))
 }

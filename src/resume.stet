@@ -43,6 +43,19 @@ pub fn take_up(
   request: Request,
   edit log: JobLog,
 ) -> Work? {
+  claim if succeeds and result is some(work) { runner.can_go_on(workspace.job, work.history) }
+
+  // It builds on no step that's been edited, or whose files were found to have changed.
+  claim if succeeds and result is some(work) {
+    any find_kept(_, given, _, _, _) returned found {
+      given == watch and every at, outcome in work.history {
+        by_hand.is_intact(workspace.job, found.0, found.1, at) and outcome == found.0[at].outcome
+      }
+    }
+  }
+
+  claim if succeeds and result is some(work) and request is :at(step) { work.history.size == step }
+
   job = workspace.job
   (kept, changes) = find_kept(workspace, watch, night, request, edit log)
 

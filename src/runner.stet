@@ -30,6 +30,14 @@ fn Progress.given_up(self, watch: Watch, reason: Str) -> GivenUp {
   GivenUp { reason, done: Work { watch, history: @history, outputs: @outputs[..@history.size] } }
 }
 
+// Whether the job could have had this history, and may be restarted after it.
+pub spec fn can_go_on(job: Job, history: [Outcome]) -> Bool {
+  obeys_skips(job, history)
+    and has_only_accepted_codes(job, history)
+    and restart.is_cleared(job, history)
+    and restart.is_safe(job, history)
+}
+
 // Runs the rest of the job after the `kept` work, which is in its workspace, and returns the
 // outcome of every step. `data_path` is the path of the workspace's data folder.
 pub fn run_steps(
@@ -38,6 +46,12 @@ pub fn run_steps(
   data_path: Path,
   edit log: JobLog,
 ) -> List<Outcome> {
+  proved require can_go_on(workspace.job, kept.history)
+
+  // No kept step is run again, even after a failure.
+  claim before run_step(_, _, _, progress, _) { progress.history.starts_with(kept.history) }
+  claim if succeeds { result.starts_with(kept.history) }
+
   // However often the job has been restarted, no step is run that needs a lost file.
   claim before run_step(_, _, _, progress, _) {
     not restart.needs_a_file_from_before(workspace.job, progress.history, progress.restarted_at)
@@ -66,6 +80,7 @@ pub fn run_steps(
   while job.steps.get(progress.history.size) is some(step) {
     // Each failure so far has used one restart.
     invariant go_back.calls.size == progress.restarts <= job.max_restarts
+    invariant progress.history.starts_with(kept.history)
     invariant progress.restarted_at <= progress.history.size
       and restart.is_safe(job, progress.history[..progress.restarted_at])
 
