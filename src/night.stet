@@ -161,6 +161,10 @@ fn run_job(shift: Shift, job: Job, edit log: JobLog) -> Ending {
   }
 
   // A wrong choice of restart step runs no step, and a right one goes on from what was restored.
+  claim before resume.take_up(_, _, night, request, _) {
+    night == shift.night and shift.requests.get(job.name) == request
+  }
+
   claim before runner.run_steps(_, kept, _, _) {
     if shift.requests.has(job.name) and not job.steps.is_empty() {
       any resume.take_up returned some(work) { work.history == kept.history }

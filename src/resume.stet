@@ -43,6 +43,7 @@ pub fn take_up(
   request: Request,
   edit log: JobLog,
 ) -> Work? {
+  require not workspace.job.steps.is_empty()
   claim if succeeds and result is some(work) { runner.can_go_on(workspace.job, work.history) }
 
   // It builds on no step that's been edited, or whose files were found to have changed.
@@ -54,7 +55,17 @@ pub fn take_up(
     }
   }
 
-  claim if succeeds and result is some(work) and request is :at(step) { work.history.size == step }
+  // It follows the ruling, so a right choice is never turned down.
+  claim if succeeds {
+    any find_kept returned found {
+      ruling = by_hand.judge(workspace.job, found.0, found.1, request)
+      if result is some(work) {
+        ruling.verdict is :allowed and work.history.size == ruling.start
+      } else {
+        ruling.verdict is not :allowed
+      }
+    }
+  }
 
   job = workspace.job
   (kept, changes) = find_kept(workspace, watch, night, request, edit log)
