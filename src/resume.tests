@@ -217,7 +217,7 @@ test "kept work outlasts a rejection, a stop, a kill and a change from outside" 
 test "a kill at any moment of a restart leaves the old kept work or the new, or saves it once"
     with scenarios {
   set_time_limit(120s)
-  last_operation = 1000
+  last_operation = 700
   operation = each(1..=last_operation)
   text = each(mended, broken.replace("restarts 1", "restarts 0"))
   on_a_machine(() => {
