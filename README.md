@@ -18,8 +18,9 @@ That runs the jobs in a *deck* on the files in the folder `data`. Part of its lo
                    take back an addition of 2 records to LEDGER
 
 A job finishes once a night. After mending a job, or after a crash, give the same command again to
-run just the jobs that are left. For the next night, add `--night 2`. `--initiators N` sets how many
-jobs may run at once, which is otherwise 32.
+run just the jobs that are left, each from its first step or [from one that you
+choose](#restarting-a-job-by-hand). For the next night, add `--night 2`. `--initiators N` sets how
+many jobs may run at once, which is otherwise 32.
 
 A run is refused, and starts no job, for the first of these reasons that holds. It still completes
 what a killed run was saving, and counts that job as finished.
@@ -29,6 +30,61 @@ what a killed run was saving, and counts that job as finished.
 
 It exits with 0 if every job has finished, 1 if some haven't, 2 if it was refused or couldn't
 start, and 3 if it couldn't save a job's changes or print the log.
+
+## Restarting a job by hand
+**A failure.** The job PAY has three steps, and a typo in the last. It's given up, and AUDIT is
+held.
+
+    cp examples/typo.deck tmp/pay.deck
+    tmp/main tmp/pay.deck tmp/pay
+
+    0:00:00.0  the job is given up: it's allowed 0 restarts, and has none left
+                 its permanent files are as they were before it started
+                 it keeps 2 steps from before POST
+                 the temporary file TEMP.SORTED is lost
+                 can't restart at POST: it needs TEMP.SORTED from SORT, which is gone
+                 the latest safe step is SORT, so use --restart PAY:SORT once it's mended
+
+**A wrong choice.** Change `cta` to `cat` in the copy, and try the step that failed. No step runs,
+and the job ends as `rejected`. It counts as unfinished, so AUDIT is held again.
+
+    tmp/main tmp/pay.deck tmp/pay --restart PAY:POST
+
+    0:00:00.0  the job is rejected: POST is a wrong choice of restart step
+                 can't restart at POST: it needs TEMP.SORTED from SORT, which is gone
+                 the latest step that's allowed is SORT, so use --restart PAY:SORT
+
+**A right choice.** EDIT isn't run again. Its changes are saved along with those of SORT and POST.
+
+    tmp/main tmp/pay.deck tmp/pay --restart PAY:SORT
+
+    0:00:00.0  RESTART by hand is at SORT, the latest step that's allowed
+                 keep EDIT, which ended with code 0
+                   keep a new HOURS of 2 records
+                   keep an addition of 1 record to TRAIL
+                 take back the kept step SORT
+
+`--restart PAY` takes the latest step that's allowed, and the log says why it went no later. Give
+the option once for each job. A job or step that isn't in the deck, or a job that's named twice,
+refuses the run. A job that has finished that night is still skipped. Skips go by the kept codes,
+`$ATTEMPT` begins at 1, and the job has a fresh count of restarts.
+
+The choice is judged when the job's turn comes, by the deck as it is then. The first step is always
+allowed. Another is allowed just when all of these hold:
+1. Every step before it was kept on this night, in the same place and with the same statements. The
+   other steps, and `restarts`, may be edited freely.
+2. None of those steps is *stale*. One that ran is stale if a permanent file that it reads, creates
+   or deletes has been edited, made or removed since the given-up job started, by hand or by another
+   job. Noticing that has the limits that are given below.
+3. It's safe, by the same rule as after a failure, with the kept codes. A step before a safe one may
+   itself be unsafe.
+
+A file that the kept steps only extend may have changed. Their records go after whatever it holds.
+
+Work is kept when a job is given up because a step failed with no restarts left, or reads a missing
+file. It's in `.restart/kept` in the data folder, and only the user who ran the job can read it. It
+outlasts a rejection, a stop and a kill. It's removed when its job finishes, when newer work
+replaces it, or once any job finishes on a later night.
 
 ## The deck
 Each line is one statement. Indentation is free, and a line that begins with `#` is a comment. Names
@@ -86,13 +142,28 @@ read from the deck, and trust the disk to do what it's asked. None of them is ab
 **Restarts.** Proved:
 - However often a job is restarted, and whatever codes its steps end with, no step is run that reads
   or extends a temporary file as it was written before the latest restart's step.
-- A restart goes back to exactly the chosen step. A job is restarted no more often than its limit,
-  and a failed step only gives it up for lack of restarts once they're all used.
+- A restart goes back to exactly the chosen step. In one run, a job is restarted no more often than
+  its limit, and a failed step only gives it up for lack of restarts once they're all used.
 - Each later step, up to the one that failed, is ruled out by a way of going on in which the step
   that's named really runs and misses the lost file. The choice marks that step as sure to run just
   when no way skips it. The one exception is the cautious rule, which is only used past 1,000 mixes.
 - A job is only saved once each step is recorded with a code that it accepts, or has been skipped as
   the recorded codes call for. That those are the commands' own codes is only tested.
+
+**Restarts by hand.** Proved, given the kept steps as they were read back and the files that were
+found to have changed:
+- A step is granted just when the three rules allow it, and the kept codes are ones that the job
+  could have had. `--restart JOB` takes the latest such step. A step is only called unsafe for a
+  miss that can really happen, or by the cautious rule.
+- So a restart by hand never builds on an edited or stale step. No step that then runs reads or
+  extends a temporary file as a kept step wrote it.
+- A rejected job runs no step. After a right choice no kept step runs again, even if the job fails
+  and is restarted, and the job ends with the kept codes and skips as they were.
+
+Reading the option, finding which files have changed, and saving, restoring and removing kept work
+are only tested. So is that each kept record is saved once and no other job's is lost. Drawn nights
+are run four times, with mends, hand edits and right and wrong choices, against a model. A fixed
+restart is killed before each file operation, and meets power cuts and disk failures.
 
 **Appended records.** Proved:
 - Before a step's command runs, its copy of each file that it extends is replaced by the version
