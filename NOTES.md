@@ -1,7 +1,10 @@
 # Notes
 
 ## Open questions about the spec
-None.
+**What should `--rerun` do with a job that adds to a file?** The ticket runs it again on the files as
+they are. That would leave its records there twice, which SPEC.md and rule 3 forbid. So rule 3 is
+kept: such a rerun runs, but is given up and saves nothing. The other way would be to take the
+earlier records out, but later jobs may have moved them or built on them.
 
 ## Rules that must always hold
 1. A restart never begins at a step whose temporary inputs are gone, nor at one that leads to such
@@ -10,7 +13,7 @@ None.
    1,000 mixes of the codes still to come, and the log says so. In one run, a job is restarted no
    more often than its limit.
 3. Repeating a step never leaves its appended records in a file twice, even if the command is
-   killed and run again.
+   killed and run again, or its job is rerun.
 4. A job that changes a file never runs alongside another job using that file.
 5. A job's changes to permanent files are kept in full or not at all.
 6. The final log explains every wait, skip and restart choice.
@@ -20,6 +23,9 @@ None.
    inputs are gone. A wrong choice runs no step, and a right one runs none before the chosen step.
 10. Each kept record is saved once, and no other job's record is lost, even through a kill.
 11. Kept work outlasts a rejection, a stop and a kill, and is as private as a step's folder.
+12. A job that has finished on a night only runs again on that night if `--rerun` names it.
+13. A rerun is saved in full or not at all, and the job still counts as finished afterwards, even
+    through a kill.
 
 ## Other rules that a user would notice
 - A step runs a real shell command on real files. Every result code but 0 is a failure, unless the
@@ -61,10 +67,13 @@ None.
   the step before it is run again. `--restart JOB` just runs a job that has no steps.
 - Kept work that can't be read, such as another user's, gives up a job that's named by `--restart`,
   unless it's to restart at its first step.
-- A mistake in `--restart` is found before the data folder is opened, even if its job has finished.
+- A mistake in `--restart` or `--rerun` is found before the data folder is opened, whether or not
+  its job has finished.
+- A rerun that creates or deletes a file replaces all of it, even what other jobs have added since.
+- A rerun that's held or stopped is unfinished in that run, like one that's given up.
 - A job that follows a held job is held by the same rule as if that one had been given up.
 - A job that was given up, stopped or killed begins at its first step in the next run, unless
-  `--restart` names it. Either way it has a fresh count of restarts.
+  `--restart` names it or it had finished before. Either way it has a fresh count of restarts.
 - Ctrl-C, SIGTERM and SIGHUP stop the jobs and print the log. A run that's killed prints none.
 - Finished jobs are remembered by night and name, in `.restart` in the data folder. A job's
   statements are compared word for word and in order, so even `accepts 0` makes it different. The
