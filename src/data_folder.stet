@@ -5,6 +5,8 @@
 // that the job counts as finished. Its changes are then applied, by this run or the next, and the
 // emptied draft moves to `finished`, where it keeps the job from being run twice in one night.
 // It also has a file `fingerprint`, which tells the job from another of the same name.
+//
+// A rerun's draft gets a name of its own, so nothing ever touches the record of an earlier finish.
 import codec
 import file_details
 import io
@@ -52,6 +54,19 @@ pub fn kept_path(night: Night, job: Job) -> Text { "{kept_folder}/{draft_name(ni
 
 pub fn has_finished(data: io.Folder, night: Night, job: Job) -> Bool {
   data.exists("{finished_folder}/{draft_name(night, job)}")
+}
+
+// No job has a plus sign in its name.
+fn finish_name(night: Night, job: Job, earlier_finishes: Size) -> Text {
+  name = draft_name(night, job)
+  if earlier_finishes == 0 { name } else { "{name}+{earlier_finishes}" }
+}
+
+// How often the job has finished on this night.
+fn count_finishes(data: io.Folder, night: Night, job: Job) -> Size {
+  var count: Size = 0
+  while data.exists("{finished_folder}/{finish_name(night, job, count)}") { count += 1 }
+  count
 }
 
 // Other programs may have left names of their own among the drafts'.
@@ -178,9 +193,9 @@ fn check_replaceable(data: io.Folder, file: Str) {
 // Makes the job's draft permanent. If this fails, the files may be half changed until `recover`
 // has run, so no other job may start.
 pub fn commit(workspace: Workspace, night: Night) {
-  claim never uses files except [io.Folder.rename, apply]
+  claim never uses files except [count_finishes, io.Folder.rename, apply]
   claim before apply(_, name) {
-    name == draft_name(night, workspace.job)
+    (any count_finishes returned count { name == finish_name(night, workspace.job, count) })
       and any io.Folder.rename(_, from, to, _, _) returned _ {
         from == workspace.draft_folder() and to == "{ready_folder}/{name}"
       }
@@ -188,7 +203,7 @@ pub fn commit(workspace: Workspace, night: Night) {
 
   claim if succeeds { apply returned _ }
 
-  name = draft_name(night, workspace.job)
+  name = finish_name(night, workspace.job, count_finishes(workspace.data, night, workspace.job))
   workspace.data.rename(workspace.draft_folder(), "{ready_folder}/{name}")
   apply(workspace.data, name)
 }

@@ -54,6 +54,35 @@ test "after a power cut, a job has finished with all of its changes, or has made
   expect not has_finished(data, 2, sample_job()) and not data.exists(work_folder)
 }
 
+test "after a power cut, a job that's saved again has finished, with all of that or none" {
+  changes = each(0..=60)
+  earlier_finishes = each(1, 2)
+  first = open_data()
+  for _ in 0..earlier_finishes { finish_job(first) }
+  first.save("CARDS", "card\n")
+  first.save("LEDGER", "old\n")
+  first.remove("REPORT")
+
+  Disk.power_loss_after = changes
+  was_cut_off = {
+    finish_job(first)
+    false
+  } catch _ {
+    true
+  }
+
+  if changes == 60 { expect not was_cut_off }  // So every change was tried.
+  Disk.restart(each(0..6))
+
+  data = open_data()
+  expect has_finished(data, 1, sample_job()) and refusal(data, 1, [sample_job()]) is none
+  if count_finishes(data, 1, sample_job()) == earlier_finishes + 1 {
+    expect contents(data) == ["LEDGER=old\nnew\n", "REPORT="]
+  } else {
+    expect was_cut_off and contents(data) == ["CARDS=card\n", "LEDGER=old\n"]
+  }
+}
+
 test "a folder in a file's place is found before anything has changed" {
   data = open_data()
   folder = each("CARDS", "REPORT")
