@@ -1,0 +1,112 @@
+// Keeps a rerun from adding a job's records to a file that may still have those it added before.
+//
+// Records can't be told apart by their bytes, since a command may sort or edit them. So this goes
+// by what steps declare: whatever a step reads may end up in each file that it writes.
+import ./history { Outcome }
+import ./jobs { Job, Step, is_temporary }
+import ./workspace { Output }
+
+// How one step moves records. It drops the old contents of the files in `clears`, and adds records
+// to those in `extends`.
+pub data Flow {
+  step: Text,
+  reads: List<Text>,
+  writes: List<Text>,
+  extends: List<Text>,
+  clears: List<Text>,
+}
+
+// Names a file across the whole deck, in which each job has temporary files of its own.
+fn full_name(job: Job, file: Text) -> Text {
+  if is_temporary(file) { "{job.name}'s {file}" } else { file }
+}
+
+fn declared_flow(job: Job, step: Step) -> Flow {
+  Flow {
+    step: step.name,
+    reads: step.reads.map(file => full_name(job, file)),
+    writes: step.files().filter(file => step.writes(file)).map(file => full_name(job, file)),
+    extends: step.extends.filter(file => step.writes(file)).map(file => full_name(job, file)),
+    clears: (step.creates + step.deletes).map(file => full_name(job, file)),
+  }
+}
+
+// What the job's steps really did. `outputs` has what each step in the history wrote.
+pub fn flows_of(job: Job, history: [Outcome], outputs: [List<Output>]) -> List<Flow> {
+  var flows = List<Flow>()
+  for at, outcome in history {
+    if outcome is :skipped { continue }
+    var flow = declared_flow(job, job.steps[at])
+    for output in outputs[at] {
+      name = full_name(job, output.file)
+      if output.start == 0 { _ = flow.clears.push_unique(name) }
+      if output.effect is :extended(0) { flow.extends.retain(file => file != name) }
+    }
+
+    flows.push(flow)
+  }
+
+  flows
+}
+
+// `holders` has the files that may have some records before the step, and then after it.
+fn Flow.carry(self, edit holders: Set<Text>) {
+  is_carrying = @reads.any(file => holders.has(file))
+  for file in @clears { holders.swap_remove(file) }
+  if is_carrying { holders.extend(@writes) }
+}
+
+// The files in which an earlier finish of the job may have left its additions.
+fn left_by(job: Job) -> Set<Text> {
+  var holders = Set<Text>()
+  for step in job.steps {
+    var flow = declared_flow(job, step)
+    if not step.skip_if.is_empty() { flow.clears.clear() }
+    flow.carry(edit holders)
+    holders.extend(flow.extends)
+  }
+
+  holders
+}
+
+// `declared` has every step in the deck, and `saved` has those that this run has saved, in order.
+pub type Tracer { declared: List<Flow>, saved: List<Flow> = [] }
+
+pub fn Tracer.new(jobs: [Job]) -> Tracer {
+  Tracer { declared: jobs.flat_map(job => job.steps.map(step => declared_flow(job, step))) }
+}
+
+pub fn Tracer.note_saved(edit self, flows: [Flow]) { @saved.extend(flows) }
+
+// Adds the files that earlier runs may have copied the records to, with their jobs in any order.
+fn Tracer.spread(self, edit holders: Set<Text>) {
+  loop {
+    size = holders.size
+    for flow in @declared {
+      if flow.reads.any(file => holders.has(file)) { holders.extend(flow.writes) }
+    }
+
+    if holders.size == size { return }
+  }
+}
+
+// The step has added to a file that may still have what its job added before.
+pub data Repeat { step: Text, file: Text }
+
+// `flows` has what the steps of the job's rerun did.
+pub fn Tracer.find_repeat(self, job: Job, flows: [Flow]) -> Repeat? {
+  var holders = left_by(job)
+  if holders.is_empty() { return none }
+  @spread(edit holders)
+  for flow in @saved { flow.carry(edit holders) }
+  for flow in flows {
+    if flow.extends.first_where(file => holders.has(file) and not flow.clears.has(file))
+        is some(file) {
+      return Repeat { step: flow.step, file }
+    }
+
+    flow.carry(edit holders)
+  }
+
+  none
+}
