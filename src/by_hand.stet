@@ -1,4 +1,5 @@
-// Judges the step at which the operator asks to restart a job, given the work that it has kept.
+// Reads which jobs the operator asks to restart or rerun, and judges the step at which one is to be
+// restarted, given the work that it has kept.
 import ./history { Outcome, has_only_accepted_codes, is_possible, obeys_skips }
 import ./jobs { Job }
 import ./kept_work { KeptStep, history_of }
@@ -18,13 +19,33 @@ pub fn parse_requests(options: [Text], jobs: [Job]) -> Requests {
   var requests = Requests()
   for option in options {
     (name, step_name) = option.cut(':')
-    job = jobs.first_where(known => known.name == name)
-      else fail InvalidRequest { problem: "the deck has no job named `{name}`" }
+    job = find_job(jobs, name)
     if requests.has(name) { fail InvalidRequest { problem: "{name} is named twice" } }
     requests[name] = if step_name is some(wanted) { :at(find_step(job, wanted)) } else { :latest }
   }
 
   requests
+}
+
+// Each of `options` is JOB. `requests` has the jobs that are to be restarted.
+pub fn parse_reruns(options: [Text], jobs: [Job], requests: Requests) -> Set<Text> {
+  var names = Set<Text>()
+  for name in options {
+    _ = find_job(jobs, name)
+    if names.has(name) { fail InvalidRequest { problem: "{name} is named twice" } }
+    if requests.has(name) {
+      fail InvalidRequest { problem: "{name} is also named by --restart" }
+    }
+
+    names.add(name)
+  }
+
+  names
+}
+
+fn find_job(jobs: [Job], name: Str) -> read Job {
+  jobs.first_where(job => job.name == name)
+    else fail InvalidRequest { problem: "the deck has no job named `{name}`" }
 }
 
 fn find_step(job: Job, name: Str) -> Size {

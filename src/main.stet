@@ -20,15 +20,16 @@ const exit_trouble: u8 = 3
 
 // Runs a deck of batch jobs, and restarts each one that fails from its latest safe step.
 data Options {
-  deck: cli.File,               // the file that declares the jobs
-  data: cli.File,               // the folder of permanent files
-  night: Night = 1,             // a job that has finished on this night isn't run again
+  deck: cli.File,  // the file that declares the jobs
+  data: cli.File,  // the folder of permanent files
+  night: Night = 1,  // a job that has finished on this night is skipped, unless it's rerun
   initiators: Initiators = 32,  // how many jobs may run at once
-  restart: List<Text>,          // restart a given-up job at that step, or the latest that's allowed
+  restart: List<Text>,  // restart a given-up job at that step, or the latest that's allowed
+  rerun: List<Text>,  // run a job again, though it has finished on this night
 }
 
 Options is cli.Cli {
-  deck as "DECK", data as "DATA", restart as "--restart JOB[:STEP]"
+  deck as "DECK", data as "DATA", restart as "--restart JOB[:STEP]", rerun as "--rerun JOB"
 }
 
 // Once jobs are running, removing one's files never holds up the others.
@@ -59,6 +60,10 @@ fn run(options: Options) -> u8 {
     return report_error(exit_not_started, "--restart: {e.problem}")
   }
 
+  reruns = by_hand.parse_reruns(options.rerun, jobs, requests) catch e {
+    return report_error(exit_not_started, "--rerun: {e.problem}")
+  }
+
   data = io.Folder.open_or_create(options.data.path())
   _lock = data.lock(wait: 0s) catch io.Error { reason: :busy, .. } {
     return report_error(exit_not_started, "another run is using that data folder")
@@ -75,6 +80,7 @@ fn run(options: Options) -> u8 {
     night: options.night,
     initiators: options.initiators,
     requests,
+    reruns,
   }
 
   (report, signal) = sockets.until_signal(stop_signals, time_to_stop, () => night.run(shift, jobs))

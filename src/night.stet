@@ -2,6 +2,7 @@
 import cores
 import io
 import tasks
+import ./additions { Flow, Repeat, Tracer, flows_of }
 import ./background { in_background }
 import ./board { Board, Initiators }
 import ./by_hand { Requests }
@@ -16,16 +17,19 @@ import ./watch { ChangedOutside, Watch }
 import ./workspace { Workspace }
 
 shared port Schedule = Board { try_start, end, has_ended, has_free_initiator }
+shared port Records = Tracer { note_saved, find_repeat }
 
 const job_ended = tasks.Notify.new()
 
-// Where and how the jobs run. `data_path` is the path of `data`.
+// Where and how the jobs run. `data_path` is the path of `data`, and `reruns` names the jobs that
+// are to run even if they've finished.
 pub data Shift {
   data: read io.Folder,
   data_path: Path,
   night: Night,
   initiators: Initiators,
   requests: Requests,
+  reruns: Set<Text>,
 }
 
 table Ending | label: Str         | is_finished: Bool {
@@ -37,7 +41,7 @@ table Ending | label: Str         | is_finished: Bool {
   stopped    | "stopped"          | false
 }
 
-data JobReport { log: JobLog, ending: Ending = :stopped }
+data JobReport { log: JobLog, ending: Ending = :stopped, is_rerun: Bool = false }
 
 // `trouble` is a failure of the data folder that stopped every job.
 pub data Report { log: Text, all_finished: Bool, trouble: io.Error? }
@@ -66,34 +70,52 @@ fn run_jobs(shift: Shift, jobs: [Job], edit reports: [JobReport]) {
   claim never uses files except [take_turn, data_folder.has_finished]
   claim never uses programs except [take_turn]
 
-  // A job that has finished on this night isn't run again.
-  claim before take_turn(_, _, at, _) { is_known_unfinished(shift.night, jobs[at]) }
+  // A job that has finished on this night only runs again if it's named, and then as a rerun.
+  claim before take_turn(_, _, at, is_rerun, _) {
+    if is_rerun {
+      shift.reruns.has(jobs[at].name)
+    } else {
+      is_known_unfinished(shift.night, jobs[at])
+    }
+  }
 
-  with Schedule = Board(jobs, shift.initiators) {
+  with Schedule = Board(jobs, shift.initiators), Records = Tracer(jobs) {
     for at, job in jobs {
       invariant every done in 0..at {
-        reports[done].ending is :earlier or is_known_unfinished(shift.night, jobs[done])
+        reports[done].ending is :earlier
+          or if reports[done].is_rerun {
+            shift.reruns.has(jobs[done].name)
+          } else {
+            is_known_unfinished(shift.night, jobs[done])
+          }
       }
 
-      if not data_folder.has_finished(shift.data, shift.night, job) { continue }
-      reports[at].log.note("the job is skipped: it has already finished on night {shift.night}")
-      reports[at].ending = :earlier
-      Schedule.end(at, true)
+      has_finished = data_folder.has_finished(shift.data, shift.night, job)
+      reports[at].is_rerun = has_finished and shift.reruns.has(job.name)
+      if reports[at].is_rerun {
+        reports[at].log.note(
+          "the job is being rerun: it had already finished on night {shift.night}"
+        )
+      } else if has_finished {
+        reports[at].log.note("the job is skipped: it has already finished on night {shift.night}")
+        reports[at].ending = :earlier
+        Schedule.end(at, true)
+      }
     }
 
     tasks.each(edit reports, (at, report) => {
       if report.ending is not :earlier {
-        report.ending = take_turn(shift, jobs, at, edit report.log)
+        report.ending = take_turn(shift, jobs, at, report.is_rerun, edit report.log)
       }
     })
   }
 }
 
-fn take_turn(shift: Shift, jobs: [Job], at: Size, edit log: JobLog) -> Ending {
+fn take_turn(shift: Shift, jobs: [Job], at: Size, is_rerun: Bool, edit log: JobLog) -> Ending {
   // A job runs its commands and touches files only while the board has it running.
   claim never uses files except [run_job]
   claim never uses programs except [run_job]
-  claim before run_job(_, job, _) {
+  claim before run_job(_, job, _, _) {
     job == jobs[at] and last Schedule.try_start(at) returned :started and Schedule.end never called
   }
 
@@ -107,7 +129,12 @@ fn take_turn(shift: Shift, jobs: [Job], at: Size, edit log: JobLog) -> Ending {
   claim if succeeds { Schedule.end called }
   claim run_job.calls.size <= 1
 
-  ending = wait_for_turn(shift, jobs, at, edit log) else run_job(shift, jobs[at], edit log)
+  ending =
+    wait_for_turn(shift, jobs, at, edit log) else run_job(shift, jobs[at], is_rerun, edit log)
+  if is_rerun and not ending.is_finished {
+    log.detail("its earlier finish still stands, so a later run skips it unless it's rerun")
+  }
+
   Schedule.end(at, ending.is_finished)
   job_ended.wake_all()
   ending
@@ -144,9 +171,12 @@ fn explain_clash(other: Job, clash: Clash) -> Text {
   "{other.name}, which {clash.theirs.verb} {clash.file}, a file that this job {clash.mine.verb}"
 }
 
-fn run_job(shift: Shift, job: Job, edit log: JobLog) -> Ending {
+fn run_job(shift: Shift, job: Job, is_rerun: Bool, edit log: JobLog) -> Ending {
   // The job is saved at most once, from a whole draft of the history that its steps ended with.
-  claim before data_folder.draft(_, history) { runner.run_steps returned history }
+  claim before data_folder.draft(_, history) {
+    any runner.run_steps returned work { work.history == history }
+  }
+
   claim before data_folder.commit(workspace, night) {
     workspace.job == job
       and night == shift.night
@@ -176,7 +206,7 @@ fn run_job(shift: Shift, job: Job, edit log: JobLog) -> Ending {
   workspace = Workspace { data: shift.data, job }
   log.note("the job starts")
   var aftermath = "its permanent files are as they were before it started"
-  var to_keep: Work? = none
+  var to_keep: Work? = none, flows = List<Flow>()
   problem: Text? = {
     watch = in_background(() => Watch.begin(workspace))
     kept = if shift.requests.get(job.name) is some(request) and not job.steps.is_empty() {
@@ -185,9 +215,11 @@ fn run_job(shift: Shift, job: Job, edit log: JobLog) -> Ending {
       Work { watch, history: [], outputs: [] }
     }
 
-    history = runner.run_steps(workspace, kept, shift.data_path, edit log)
-    in_background(() => data_folder.draft(workspace, history))
-    in_background(() => watch.check_all(workspace, history))
+    done = runner.run_steps(workspace, kept, shift.data_path, edit log)
+    flows = flows_of(job, done.history, done.outputs)
+    if is_rerun and Records.find_repeat(job, flows) is some(repeat) { fail repeat }
+    in_background(() => data_folder.draft(workspace, done.history))
+    in_background(() => watch.check_all(workspace, done.history))
     none
   } catch e {
     match e {
@@ -198,6 +230,10 @@ fn run_job(shift: Shift, job: Job, edit log: JobLog) -> Ending {
       ChangedOutside(outside) => {
         aftermath = "none of its changes are saved"
         "{outside.changes.join(" and ")} from outside since the job started"
+      }
+      Repeat(repeat) => {
+        aftermath = "none of its changes are saved, so that no record is added twice"
+        "{repeat.step} adds to {repeat.file}, which may still have the records from its earlier finish"
       }
       io.Error(error) => "{error}"
       Stopped(_) | cores.Interrupted(_) => "the run was stopped"
@@ -211,12 +247,13 @@ fn run_job(shift: Shift, job: Job, edit log: JobLog) -> Ending {
     log.note("the job is given up: {reason}")
     :given_up
   } else {
-    save_changes(workspace, shift.night, edit log)
+    save_changes(workspace, shift.night, is_rerun, edit log)
+    Records.note_saved(flows)
     :finished
   }
 
   if not ending.is_finished { log.detail(aftermath) }
-  if ending is :given_up and to_keep is some(work) {
+  if ending is :given_up and not is_rerun and to_keep is some(work) {
     resume.set_aside(workspace, shift.night, work, edit log)
   }
 
@@ -227,14 +264,15 @@ fn run_job(shift: Shift, job: Job, edit log: JobLog) -> Ending {
   ending
 }
 
-fn save_changes(workspace: Workspace, night: Night, edit log: JobLog) {
+fn save_changes(workspace: Workspace, night: Night, is_rerun: Bool, edit log: JobLog) {
   tasks.uncanceled(forever, () => {
     in_background(() => data_folder.commit(workspace, night)) catch cores.Interrupted(_) {
       panic("nothing interrupts a save")
     }
   }) catch e {
     log.note("saving the job's changes fails, which stops the whole run: {e}")
-    log.detail("the next run will either save them all or run this job again")
+    otherwise = if is_rerun { "leave its earlier finish as it was" } else { "run this job again" }
+    log.detail("the next run will either save them all or {otherwise}")
     fail e
   }
 

@@ -39,18 +39,13 @@ pub spec fn can_go_on(job: Job, history: [Outcome]) -> Bool {
 }
 
 // Runs the rest of the job after the `kept` work, which is in its workspace, and returns the
-// outcome of every step. `data_path` is the path of the workspace's data folder.
-pub fn run_steps(
-  workspace: Workspace,
-  kept: Work,
-  data_path: Path,
-  edit log: JobLog,
-) -> List<Outcome> {
+// work of every step. `data_path` is the path of the workspace's data folder.
+pub fn run_steps(workspace: Workspace, kept: Work, data_path: Path, edit log: JobLog) -> Work {
   proved require can_go_on(workspace.job, kept.history)
 
   // No kept step is run again, even after a failure.
   claim before run_step(_, _, _, progress, _) { progress.history.starts_with(kept.history) }
-  claim if succeeds { result.starts_with(kept.history) }
+  claim if succeeds { result.history.starts_with(kept.history) }
 
   // However often the job has been restarted, no step is run that needs a lost file.
   claim before run_step(_, _, _, progress, _) {
@@ -64,9 +59,9 @@ pub fn run_steps(
 
   // Every step has either passed or been skipped, as the codes that were kept call for.
   claim if succeeds {
-    result.size == workspace.job.steps.size
-      and obeys_skips(workspace.job, result)
-      and has_only_accepted_codes(workspace.job, result)
+    result.history.size == workspace.job.steps.size
+      and obeys_skips(workspace.job, result.history)
+      and has_only_accepted_codes(workspace.job, result.history)
   }
 
   job = workspace.job
@@ -106,7 +101,7 @@ pub fn run_steps(
     }
   }
 
-  progress.history
+  Work { watch, history: progress.history, outputs: progress.outputs }
 }
 
 fn run_step(

@@ -1,0 +1,151 @@
+// These tests run the real main, and rerun its finished jobs with --rerun.
+import server/scenarios { CommandResult, main_host, read_file, run_command, write_file }
+import ./fake_shell { Logbook }
+import ./main
+
+with Logbook = fake_shell.Entries {}
+
+// Runs a deck, and returns its log without the times and the indentation.
+fn run_deck(text: Str, exit_code: Int, options: Str = "") -> Text {
+  write_file("deck", text)
+  result = run_command("deck data {options}")
+  expect result.stderr == "" and result.exit_code == exit_code
+  lines = result.stdout.lines().map(line => if line.starts_with("  ") { line[13..] } else { line })
+  lines.map(line => line.trim()).join("\n")
+}
+
+// Runs a scene once the deck has finished on wrong cards, and they've been corrected.
+fn after_finishing(text: Str, scene: fn()) {
+  scenarios.run(main.main, autostart: false, other_programs: _ => fake_shell.run(), () => {
+    write_file("data/CARDS", "wrong\n")
+    write_file("data/LEDGER", "old\n")
+    _ = run_deck(text, 0)
+    write_file("data/CARDS", "right\n")
+    scene()
+  })
+}
+
+const roster = """
+  job ROSTER
+  step HEAD
+    creates NAMES
+    run add NAMES roster.$ATTEMPT
+  step LIST
+    reads CARDS
+    extends NAMES
+    run copy CARDS NAMES; on 1 exit 1
+  job PRINT
+  step COPY
+    reads NAMES
+    creates PAGE
+    run copy NAMES PAGE
+  """
+
+test "a named job runs again from its first step, and other finished jobs don't" with scenarios {
+  expected = """
+    ROSTER: finished
+    the job is being rerun: it had already finished on night 1
+    the job starts
+    HEAD starts
+    """
+
+  after_finishing(roster, () => {
+    log = run_deck(roster, 0, "--rerun ROSTER")
+    expect log.starts_with(expected) and log.contains("RESTART 1 of 2 is at LIST")
+    expect log.contains("PRINT: finished earlier") and log.ends_with("2 of 2 jobs finished.")
+    expect read_file("data/NAMES") == "roster.1\nright\n"
+    expect read_file("data/PAGE") == "roster.1\nwrong\n"
+    expect run_deck(roster, 0).contains("ROSTER: finished earlier")
+  })
+}
+
+test "reruns take their turns in the deck's order, in any order of tasks" with scenarios {
+  text = "job SWAP\nstep S\ncreates CARDS\nrun add CARDS cal\n{roster}"
+  after_finishing(roster, () => {
+    log = simulate(only: [], () => run_deck(text, 0, "--rerun PRINT --rerun ROSTER --rerun SWAP"))
+    expect log.starts_with("SWAP: finished\nthe job starts") and log.count("being rerun") == 2
+    expect read_file("data/PAGE") == "roster.1\ncal\n"
+  })
+}
+
+test "a rerun that doesn't finish holds later jobs, keeps nothing, and still stands as finished"
+    with scenarios {
+  (spoiler, ending) = each(("deletes CARDS", "given up"), ("creates CARDS\nrun exit 1", "held"))
+  text = "{roster}\njob CHECK\nstep S\nreads NAMES"
+  after_finishing(roster, () => {
+    log = run_deck("job SPOIL\nstep S\n{spoiler}\n{text}", 1, "--rerun ROSTER")
+    expect log.contains("ROSTER: {ending}\nthe job is being rerun") and log.contains("CHECK: held")
+    expect log.contains("its earlier finish still stands") and not log.contains("--restart ROSTER")
+    expect not main_host().edit_disk(disk => disk.files.has("data/.restart/kept/1.ROSTER"))
+
+    expect run_deck(text, 0).contains("ROSTER: finished earlier")
+    expect read_file("data/NAMES") == "roster.1\nwrong\n"
+  })
+}
+
+const post = "job POST\nstep ADD\nreads CARDS\nextends LEDGER\nrun copy CARDS LEDGER"
+
+test "a named job that hasn't finished on this night runs as it would without the option"
+    with scenarios {
+  after_finishing(post, () => {
+    log = run_deck("{post}\nstep USE\nreads RATES", 1, "--night 2 --rerun POST")
+    expect log.contains("use --restart POST:USE") and not log.contains("rerun")
+    expect not run_deck(post, 0, "--night 2 --rerun POST").contains("rerun")
+    expect read_file("data/LEDGER") == "old\nwrong\nright\n"
+  })
+}
+
+test "a mistake in --rerun, or an edit to a finished job, refuses the run" with scenarios {
+  edited = roster.replace("roster.", "class.")
+  different = "a different job named ROSTER has already finished on night 1"
+  (text, options, problem) = each<(Text, Text, Text)>(
+    (roster, "ROTSER", "--rerun: the deck has no job named `ROTSER`"),
+    (roster, "ROSTER:LIST", "--rerun: the deck has no job named `ROSTER:LIST`"),
+    (roster, "ROSTER --rerun PRINT --rerun ROSTER", "--rerun: ROSTER is named twice"),
+    (roster, "PRINT --restart PRINT", "--rerun: PRINT is also named by --restart"),
+    (roster, "ROSTER --restart ROSTER:LIST", "--rerun: ROSTER is also named by --restart"),
+    (edited, "ROSTER", different),
+    (edited, "PRINT", different),
+  )
+
+  after_finishing(roster, () => {
+    write_file("deck", "job WITNESS\nstep S\nrun sign WITNESS S\n{text}")
+    expect run_command("deck data --rerun {options}")
+      == CommandResult { exit_code: 2, stderr: "restart: {problem}\n" }
+    expect Logbook.all().is_empty()
+  })
+}
+
+test "a rerun that would leave its records in a file twice is given up" with scenarios {
+  expected = """
+    the job is given up: ADD adds to LEDGER, which may still have the records from its earlier finish
+    none of its changes are saved, so that no record is added twice
+    its earlier finish still stands, so a later run skips it unless it's rerun
+
+    """
+
+  after_finishing(post, () => {
+    log = run_deck("{post}\njob AUDIT\nstep S\nreads LEDGER", 1, "--rerun POST")
+    expect log.contains(expected) and log.contains("AUDIT: held")
+    expect read_file("data/LEDGER") == "old\nwrong\n"
+  })
+}
+
+test "jobs may add to a file again once it's empty, or has been made afresh in that run"
+    with scenarios {
+  text =
+    "job OPEN\nstep S\ncreates LEDGER\nrun add LEDGER head\n{post}\n{post.replace("POST", "MORE")}"
+  after_finishing(text, () => {
+    _ = run_deck(text, 0, "--rerun OPEN --rerun POST --rerun MORE")
+    expect read_file("data/LEDGER") == "head\nright\nright\n"
+
+    write_file("data/LEDGER", "")
+    _ = run_deck(text, 0, "--rerun POST --rerun MORE")
+    _ = run_deck(text, 1, "--rerun POST --rerun MORE")
+    expect read_file("data/LEDGER") == "right\nright\n"
+  })
+}
+
+test "--help gives the option" with scenarios {
+  after_finishing("", () => { expect run_command("--help").stdout.contains("--rerun JOB") })
+}
