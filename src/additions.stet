@@ -49,6 +49,13 @@ pub fn flows_of(job: Job, history: [Outcome], outputs: [List<Output>]) -> List<F
   flows
 }
 
+// The permanent files that the job says it extends, but to which these steps added nothing.
+pub fn unextended(job: Job, flows: [Flow]) -> List<Text> {
+  extended = Set.of(flows.flat_map(flow => copy flow.extends))
+  declared = Set.of(job.steps.flat_map(step => copy step.extends))
+  declared.keys().filter(file => not is_temporary(file) and not extended.has(file))
+}
+
 // `holders` has the files that may have some records before the step, and then after it.
 fn Flow.carry(self, edit holders: Set<Text>) {
   is_carrying = @reads.any(file => holders.has(file))
@@ -57,13 +64,13 @@ fn Flow.carry(self, edit holders: Set<Text>) {
 }
 
 // The files in which an earlier finish of the job may have left its additions.
-fn left_by(job: Job) -> Set<Text> {
+fn left_by(job: Job, never_extended: Set<Text>) -> Set<Text> {
   var holders = Set<Text>()
   for step in job.steps {
     var flow = declared_flow(job, step)
     if not step.skip_if.is_empty() { flow.clears.clear() }
     flow.carry(edit holders)
-    holders.extend(flow.extends)
+    holders.extend(flow.extends.filter(file => not never_extended.has(file)))
   }
 
   holders
@@ -93,9 +100,10 @@ fn Tracer.spread(self, edit holders: Set<Text>) {
 // The step has added to a file that may still have what its job added before.
 pub data Repeat { step: Text, file: Text }
 
-// `flows` has what the steps of the job's rerun did.
-pub fn Tracer.find_repeat(self, job: Job, flows: [Flow]) -> Repeat? {
-  var holders = left_by(job)
+// `flows` has what the steps of the job's rerun did, and `never_extended` has the files to which no
+// earlier finish added anything.
+pub fn Tracer.find_repeat(self, job: Job, flows: [Flow], never_extended: Set<Text>) -> Repeat? {
+  var holders = left_by(job, never_extended)
   if holders.is_empty() { return none }
   @spread(edit holders)
   for flow in @saved { flow.carry(edit holders) }

@@ -29,7 +29,7 @@ fn repeats(texts: [Text], saved: [Int] = []) -> Bool {
   var tracer = Tracer(jobs)
   for at in saved { tracer.note_saved(run(jobs[at])) }
   job = jobs[jobs.size - 1]
-  tracer.find_repeat(job, run(job)) is not none
+  tracer.find_repeat(job, run(job), Set()) is not none
 }
 
 test "a job that adds to a file that it doesn't make afresh repeats its records" {
@@ -66,10 +66,16 @@ test "a job that leaves no addition for its rerun to add to repeats nothing" {
 test "adding nothing, or adding to an empty file, repeats nothing" {
   jobs = parse_jobs(["reads G; extends F"])
   tracer = Tracer(jobs)
-  expect tracer.find_repeat(jobs[0], run(jobs[0], effect: :ended_and_extended(1)))
+  expect tracer.find_repeat(jobs[0], run(jobs[0], effect: :ended_and_extended(1)), Set())
     == Repeat { step: "S1", file: "F" }
-  expect tracer.find_repeat(jobs[0], run(jobs[0], effect: :extended(0))) is none
-  expect tracer.find_repeat(jobs[0], run(jobs[0], start: 0)) is none
+  expect tracer.find_repeat(jobs[0], run(jobs[0], effect: :extended(0)), Set()) is none
+  expect tracer.find_repeat(jobs[0], run(jobs[0], start: 0), Set()) is none
+}
+
+test "a file is unextended if each step that extends it was skipped or added nothing" {
+  job = parse_jobs(["extends F TEMP.T; skip if S0 = 0, extends F G"])[0]
+  expect unextended(job, run(job)) == ["G"]
+  expect unextended(job, run(job, effect: :extended(0))) == ["F", "G"]
 }
 
 test "a file that another job has made afresh in this run may be added to again" {

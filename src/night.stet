@@ -173,7 +173,7 @@ fn explain_clash(other: Job, clash: Clash) -> Text {
 
 fn run_job(shift: Shift, job: Job, is_rerun: Bool, edit log: JobLog) -> Ending {
   // The job is saved at most once, from a whole draft of the history that its steps ended with.
-  claim before data_folder.draft(_, history) {
+  claim before data_folder.draft(_, history, _) {
     any runner.run_steps returned work { work.history == history }
   }
 
@@ -187,7 +187,9 @@ fn run_job(shift: Shift, job: Job, is_rerun: Bool, edit log: JobLog) -> Ending {
   // Its files are watched from before its first step, and pass a last look once the draft is done.
   claim before Watch.begin(_) { runner.run_steps never called }
   claim before data_folder.commit(_, _) {
-    after data_folder.draft(_, history) returned _ { Watch.check_all(history: history) returned _ }
+    after data_folder.draft(_, history, _) returned _ {
+      Watch.check_all(history: history) returned _
+    }
   }
 
   // A wrong choice of restart step runs no step, and a right one goes on from what was restored.
@@ -217,8 +219,9 @@ fn run_job(shift: Shift, job: Job, is_rerun: Bool, edit log: JobLog) -> Ending {
 
     done = runner.run_steps(workspace, kept, shift.data_path, edit log)
     flows = flows_of(job, done.history, done.outputs)
-    if is_rerun and Records.find_repeat(job, flows) is some(repeat) { fail repeat }
-    in_background(() => data_folder.draft(workspace, done.history))
+    if is_rerun { check_additions(workspace, shift.night, flows) }
+    unextended = additions.unextended(job, flows)
+    in_background(() => data_folder.draft(workspace, done.history, unextended))
     in_background(() => watch.check_all(workspace, done.history))
     none
   } catch e {
@@ -262,6 +265,13 @@ fn run_job(shift: Shift, job: Job, is_rerun: Bool, edit log: JobLog) -> Ending {
   }
 
   ending
+}
+
+// Fails if saving these steps of a rerun could leave the job's records in a file twice.
+fn check_additions(workspace: Workspace, night: Night, flows: [Flow]) {
+  job = workspace.job
+  never_extended = in_background(() => data_folder.never_extended(workspace.data, night, job))
+  if Records.find_repeat(job, flows, never_extended) is some(repeat) { fail repeat }
 }
 
 fn save_changes(workspace: Workspace, night: Night, is_rerun: Bool, edit log: JobLog) {

@@ -146,6 +146,18 @@ test "jobs may add to a file again once it's empty, or has been made afresh in t
   })
 }
 
+test "a job that has added nothing on this night may add its records once" with scenarios {
+  text = "job POST\nstep ADD\nreads LATE\nextends LEDGER\nrun copy LATE LEDGER"
+  after_finishing("job START\nstep S\ncreates LATE\n{text}", () => {
+    for (late, exit_code) in [("", 0), ("ann\n", 0), ("", 0), ("ann\n", 1)] {
+      write_file("data/LATE", late)
+      _ = run_deck(text, exit_code, "--rerun POST")
+    }
+
+    expect read_file("data/LEDGER") == "old\nann\n"
+  })
+}
+
 test "--help gives the option" with scenarios {
   after_finishing("", () => { expect run_command("--help").stdout.contains("--rerun JOB") })
 }
