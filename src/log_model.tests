@@ -140,7 +140,7 @@ fn is_met(skip: DrawnSkip, kept: [Run]) -> Bool {
   skip.symbol.contains(if code < skip.code { "<" } else if code > skip.code { ">" } else { "=" })
 }
 
-fn files_after(job: DrawnJob, kept: [Run], before: Files) -> Files {
+pub fn files_after(job: DrawnJob, kept: [Run], before: Files) -> Files {
   var files = copy before
   for at, run in kept {
     if run.code is none { continue }

@@ -164,7 +164,7 @@ data Round {
   files: Files,
 }
 
-fn draw_rounds(seed: u64) -> List<Round> {
+fn draw_rounds(seed: u64, has_reruns: Bool = false) -> List<Round> {
   var night = drawn.night(seed), world = World(first_files()), rng = random.new(~seed)
   var rounds = List<Round>()
   for number in 0..4 {
@@ -180,7 +180,11 @@ fn draw_rounds(seed: u64) -> List<Round> {
       edits.push((file, world.files.get(file)))
     }
 
-    choices = world.mend(edit night, edit rng)
+    var choices = world.mend(edit night, edit rng)
+    for edit choice in choices {
+      if has_reruns and rng.below(3) > 0 { choice = :rerun }
+    }
+
     expected = world.run_night(night, choices)
     rounds.push(Round { night, edits, choices, expected, files: world.files })
   }
@@ -201,6 +205,7 @@ fn run_round(round: Round) {
   for at, choice in round.choices {
     if choice is :latest { options.add(" --restart J{at}") }
     if choice is :at(step) { options.add(" --restart J{at}:S{step}") }
+    if choice is :rerun { options.add(" --rerun J{at}") }
   }
 
   write_file("deck", round.night.deck_text())
@@ -248,5 +253,35 @@ test "the drawn restarts by hand have every kind of event" {
     }
 
     expect remarks.has("keep S1, which was skipped") == (label != "rejected")
+  }
+}
+
+test "reruns among those, in any mix, match the model" (seed: u64) with scenarios {
+  set_time_limit(120s)
+  rounds = draw_rounds(seed, has_reruns: true)
+  with_night(rounds[0].night, () => {
+    for round in rounds { run_round(round) }
+  })
+}
+
+// The model itself checks that no saved rerun adds to its own earlier records. A drawn step's
+// codes don't depend on its files, so rerun_option.tests has the rerun that uses up its restarts.
+test "the drawn reruns have every kind of event" {
+  set_time_limit(120s)
+  var reruns = List<Expected>()
+  for seed in 0..1000 {
+    results = draw_rounds(u64(seed), has_reruns: true).flat_map(round => round.expected)
+    reruns.append(results.filter(result => result.remarks.any(remark => remark.contains("rerun"))))
+  }
+
+  for (label, event) in [
+    ("finished", "RESTART 1 of"),
+    ("finished", "records to LEDGER"),
+    ("given up", "doesn't exist"),
+    ("given up", "no record is added twice"),
+  ] {
+    expect reruns.any(rerun => {
+      rerun.label == label and rerun.last_lines.any(line => line.contains(event))
+    })
   }
 }

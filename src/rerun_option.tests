@@ -83,6 +83,19 @@ test "a rerun that doesn't finish holds later jobs, keeps nothing, and still sta
   })
 }
 
+// Clearing a file only overwrites it once it has records.
+test "a rerun that uses up its restarts saves nothing, and isn't offered --restart" with scenarios {
+  text = "job A\nstep S\nreads CARDS\ncreates F\nrun copy CARDS F\nstep T\nextends G\nrun clear G"
+  after_finishing(text, () => {
+    write_file("data/G", "record\n")
+    log = run_deck(text, 1, "--rerun A")
+    expect log.count("T FAILS") == 3 and log.contains("has none left")
+    expect not log.contains("keeps") and not log.contains("--restart")
+    expect run_deck(text, 0, "--restart A:T").contains("A: finished earlier")
+    expect read_file("data/F") == "wrong\n"
+  })
+}
+
 const post = "job POST\nstep ADD\nreads CARDS\nextends LEDGER\nrun copy CARDS LEDGER"
 
 test "a named job that hasn't finished on this night runs as it would without the option"
