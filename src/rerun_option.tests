@@ -1,5 +1,8 @@
 // These tests run the real main, and rerun its finished jobs with --rerun.
-import server/scenarios { CommandResult, main_host, read_file, run_command, write_file }
+import sim
+import server/scenarios {
+  CommandResult, main_host, power_loss, read_file, run_command, start_command, wait, write_file,
+}
 import ./fake_shell { Logbook }
 import ./main
 
@@ -168,6 +171,74 @@ test "a job that has added nothing on this night may add its records once" with 
     }
 
     expect read_file("data/LEDGER") == "old\nann\n"
+  })
+}
+
+// Its first finish finds LATE empty, so its rerun may add to LEDGER.
+const late_post = """
+  job POST
+  step ADD
+    reads CARDS LATE
+    creates COPY
+    extends LEDGER
+    deletes OLD
+    run copy CARDS COPY; copy LATE LEDGER; sleep 60
+  """
+
+// Runs a rerun of POST that may be cut short, and checks what the next runs find.
+fn check_cut_short(rerun: fn()) {
+  after_finishing("job START\nstep S\ncreates LATE\n{late_post}", () => {
+    write_file("data/LATE", "late\n")
+    write_file("data/OLD", "")
+    write_file("deck", late_post)
+    power_loss()
+    rerun()
+
+    expect run_deck(late_post, 0).contains("POST: finished earlier")
+    power_loss()
+    is_saved = read_file("data/OLD") is none
+    expect read_file("data/COPY") == if is_saved { "right\n" } else { "wrong\n" }
+    expect read_file("data/LEDGER") == if is_saved { "old\nlate\n" } else { "old\n" }
+
+    // The operator can't tell which it was, and may give the option again.
+    _ = run_deck(late_post, if is_saved { 1 } else { 0 }, "--rerun POST")
+    expect read_file("data/LEDGER") == "old\nlate\n"
+    write_file("deck", "{late_post}\nstep MORE")
+    expect run_command("deck data").exit_code == 2
+  })
+}
+
+test "a kill at any moment of a rerun saves all of it or none, and the job has still finished"
+    with scenarios {
+  set_time_limit(120s)
+  last_operation = 400
+  operation = each(1..=last_operation)
+  check_cut_short(() => {
+    (_, killed) = sim.pause_at_file_operation(
+      operation,
+      5m,
+      () => run_command("deck data --rerun POST"),
+      process => sim.kill(process),
+    )
+
+    if operation == last_operation { expect killed is none }  // So every moment was tried.
+  })
+}
+
+test "whatever fails during a rerun, it saves all or none, and the job has still finished"
+    with scenarios {
+  set_time_limit(120s)
+  check_cut_short(() => { _ = simulate(() => run_command("deck data --rerun POST")) })
+}
+
+test "a rerun that's stopped says that its earlier finish stands" with scenarios {
+  check_cut_short(() => {
+    process = start_command("deck data --rerun POST")
+    wait(30s)
+    process.signal(:term)
+    expect process.wait_for_exit(1m) == 143
+    log = process.stdout()
+    expect log.contains("POST: stopped") and log.contains("its earlier finish still stands")
   })
 }
 
