@@ -78,3 +78,11 @@ seq $jobs | diff - data/KEPT
 seq 254 | diff - data/LONG
 cmp data/BIG data/COPY
 cmp data/BIG data/HUGE
+
+# Then they're all rerun. The files that they add to have been removed, so each adds its records anew.
+rm data/KEPT data/LONG data/HUGE
+"$PROGRAM" deck data --night 2 $(sed -n 's/^job /--rerun /p' deck) > log
+[ "$(grep -c 'is being rerun' log)" = $((jobs + 2)) ]
+seq $jobs | diff - data/KEPT
+seq 254 | diff - data/LONG
+seq 2 5000001 | cmp - data/HUGE

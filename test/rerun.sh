@@ -1,0 +1,83 @@
+#!/bin/sh
+# Reruns finished jobs with the built program, $PROGRAM, and a real shell. It starts in an empty
+# folder.
+set -eu
+
+# Runs the program, saves what it prints in the files log and errors, and checks its exit code.
+expect_exit() {
+  expected=$1 code=0
+  shift
+  "$PROGRAM" "$@" > log 2> errors || code=$?
+  [ "$code" = "$expected" ] || { echo "$*: exit code $code"; cat log errors; exit 1; }
+}
+
+expect_log() {
+  grep -qF -- "$1" log || { echo "expected '$1' in the log"; cat log; exit 1; }
+}
+
+# The run has to be refused, and name the job $1.
+expect_refusal() {
+  job=$1
+  shift
+  expect_exit 2 "$@"
+  [ ! -s log ]
+  grep -q "$job" errors
+}
+
+mkdir data
+printf 'bob 35\nann 4\n' > data/CARDS
+cat > night.deck <<'END'
+job ROSTER
+step HEAD
+  creates NAMES
+  run echo roster > NAMES
+step LIST
+  reads CARDS
+  extends NAMES
+  run sort CARDS >> NAMES; ! grep -q bad CARDS
+job PRINT
+step COPY
+  reads NAMES
+  creates PAGE
+  run cp NAMES PAGE
+END
+
+# Puts the job $1 before those, to punch the cards $2. The job $3 then checks for $4 and $5.
+surround() {
+  cat - night.deck <<END
+job $1
+step PUNCH
+  creates CARDS
+  run printf '$2' > CARDS
+END
+  cat <<END
+job $3
+step LOOK
+  reads NAMES PAGE
+  run [ "\$(echo \$(cat NAMES))" = "$4" ] && [ "\$(echo \$(cat PAGE))" = "$5" ]
+END
+}
+
+surround FIX 'bob 35\nann 40\n' CHECK1 'roster ann 40 bob 35' 'roster ann 4 bob 35' > fixed.deck
+surround SWAP 'cal 38\n' CHECK2 'roster cal 38' 'roster cal 38' > both.deck
+surround SPOIL 'bad\n' CHECK3 'roster cal 38' 'roster cal 38' > bad.deck
+sed 's/echo roster/echo class/' night.deck > edited.deck
+
+expect_exit 0 night.deck data
+expect_exit 0 fixed.deck data --rerun ROSTER
+expect_log 'the job is being rerun: it had already finished on night 1'
+expect_exit 0 both.deck data --rerun PRINT --rerun ROSTER --rerun CHECK2
+expect_exit 1 bad.deck data --rerun ROSTER
+expect_log 'CHECK3: held'
+[ -z "$(ls data/.restart/kept)" ]
+expect_exit 0 bad.deck data
+expect_refusal ROSTER edited.deck data --rerun ROSTER
+expect_refusal ROTSER night.deck data --rerun ROTSER
+expect_refusal PRINT night.deck data --rerun PRINT --restart PRINT
+
+# A job isn't rerun onto its own records.
+printf 'job POST\nstep ADD\nextends LEDGER\nrun echo bob 700 >> LEDGER\n' > post.deck
+expect_exit 0 post.deck data
+expect_exit 1 post.deck data --rerun POST
+expect_log 'given up: ADD adds to LEDGER, which may still have the records from its earlier finish'
+echo 'bob 700' | diff - data/LEDGER
