@@ -76,24 +76,31 @@ fn left_by(job: Job, never_extended: Set<Text>) -> Set<Text> {
   holders
 }
 
-// `declared` has every step in the deck, and `saved` has those that this run has saved, in order.
-pub type Tracer { declared: List<Flow>, saved: List<Flow> = [] }
+// `declared` has every step in the deck, and `readers` has the positions of those that read each
+// file. `saved` has the steps that this run has saved, in order.
+pub type Tracer { declared: List<Flow>, readers: Map<Text, List<Size>>, saved: List<Flow> = [] }
 
 pub fn Tracer.new(jobs: [Job]) -> Tracer {
-  Tracer { declared: jobs.flat_map(job => job.steps.map(step => declared_flow(job, step))) }
+  declared = jobs.flat_map(job => job.steps.map(step => declared_flow(job, step)))
+  var readers = Map<Text, List<Size>>()
+  for at, flow in declared {
+    for file in flow.reads { readers.get_or_insert(file, []).push(at) }
+  }
+
+  Tracer { declared, readers }
 }
 
 pub fn Tracer.note_saved(edit self, flows: [Flow]) { @saved.extend(flows) }
 
 // Adds the files that earlier runs may have copied the records to, with their jobs in any order.
 fn Tracer.spread(self, edit holders: Set<Text>) {
-  loop {
-    size = holders.size
-    for flow in @declared {
-      if flow.reads.any(file => holders.has(file)) { holders.extend(flow.writes) }
+  var followed = 0
+  while followed < holders.size {
+    if @readers.get(holders.key_at(followed)) is some(readers) {
+      for at in readers { holders.extend(@declared[at].writes) }
     }
 
-    if holders.size == size { return }
+    followed += 1
   }
 }
 
