@@ -29,6 +29,14 @@ pub fn parse_requests(options: [Text], jobs: [Job]) -> Requests {
 
 // Each of `options` is JOB. `requests` has the jobs that are to be restarted.
 pub fn parse_reruns(options: [Text], jobs: [Job], requests: Requests) -> Set<Text> {
+  claim if succeeds {
+    every name: Text { result.has(name) == options.has(name) }
+  }
+
+  claim if succeeds {
+    every name in options { not requests.has(name) }
+  }
+
   var names = Set<Text>()
   for name in options {
     _ = find_job(jobs, name)

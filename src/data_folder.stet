@@ -158,6 +158,10 @@ pub fn draft(workspace: Workspace, history: [Outcome], unextended: [Text]) {
   }
 
   files = workspace.job.files().filter(file => not is_temporary(file))
+  prove every step in workspace.job.steps, file: Text {
+    if step.changes(file) and not is_temporary(file) { files.has(file) }
+  }
+
   for at, file in files {
     invariant every done in files[..at] { draft_file(file: done) returned _ }
 

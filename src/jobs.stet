@@ -52,7 +52,11 @@ pub fn Condition.holds_for(self, code: Code) -> Bool {
 pub fn is_temporary(file: Str) -> Bool { file.starts_with("TEMP.") }
 
 // Every file that the job's steps declare, once each.
-pub fn Job.files(self) -> List<Text> { Set.of(@steps.flat_map(step => step.files())).keys() }
+pub fn Job.files(self) -> List<Text> {
+  claim every step in @steps, file: Text { if step.changes(file) { result.has(file) } }
+
+  Set.of(@steps.flat_map(step => step.files())).keys()
+}
 
 // Every file that the step declares, once each.
 pub fn Step.files(self) -> List<Text> { Set.of(@reads + @creates + @extends + @deletes).keys() }

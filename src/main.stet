@@ -52,6 +52,14 @@ fn run(options: Options) -> u8 {
 
   claim if data_folder.refusal returned some(_) { succeeds and result == 2 }
 
+  // The jobs to rerun are just those that the operator named, and none is also to be restarted.
+  claim before night.run(shift, _) {
+    every name: Text {
+      shift.reruns.has(name) == options.rerun.has(name)
+        and not (shift.reruns.has(name) and shift.requests.has(name))
+    }
+  }
+
   jobs = deck.parse(io.read_text(options.deck.path())) catch deck.InvalidDeck(e) {
     return report_error(exit_not_started, "line {e.line_number} of the deck: {e.problem}")
   }

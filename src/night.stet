@@ -126,6 +126,7 @@ fn take_turn(shift: Shift, jobs: [Job], at: Size, is_rerun: Bool, edit log: JobL
       and (run_job never called or run_job returned _)
   }
 
+  claim before run_job(_, _, as_rerun, _) { as_rerun == is_rerun }
   claim if succeeds { Schedule.end called }
   claim run_job.calls.size <= 1
 
@@ -205,6 +206,12 @@ fn run_job(shift: Shift, job: Job, is_rerun: Bool, edit log: JobLog) -> Ending {
     }
   }
 
+  // A rerun keeps no work, and is only saved if no step was found to repeat its additions.
+  claim if is_rerun { resume.set_aside never called }
+  claim before data_folder.commit(_, _) {
+    if is_rerun { check_additions returned _ }
+  }
+
   workspace = Workspace { data: shift.data, job }
   log.note("the job starts")
   var aftermath = "its permanent files are as they were before it started"
@@ -269,6 +276,8 @@ fn run_job(shift: Shift, job: Job, is_rerun: Bool, edit log: JobLog) -> Ending {
 
 // Fails if saving these steps of a rerun could leave the job's records in a file twice.
 fn check_additions(workspace: Workspace, night: Night, flows: [Flow]) {
+  claim if succeeds { Records.find_repeat returned none }
+
   job = workspace.job
   never_extended = in_background(() => data_folder.never_extended(workspace.data, night, job))
   if Records.find_repeat(job, flows, never_extended) is some(repeat) { fail repeat }
