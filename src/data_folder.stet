@@ -162,11 +162,7 @@ pub fn draft(workspace: Workspace, history: [Outcome], unextended: [Text]) {
     if step.changes(file) and not is_temporary(file) { files.has(file) }
   }
 
-  for at, file in files {
-    invariant every done in files[..at] { draft_file(file: done) returned _ }
-
-    draft_file(workspace, history, file)
-  }
+  for file in files { draft_file(workspace, history, file) }
 
   data.sync_tree(folder)
 }
