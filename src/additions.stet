@@ -21,12 +21,15 @@ fn full_name(job: Job, file: Text) -> Text {
   if is_temporary(file) { "{job.name}'s {file}" } else { file }
 }
 
+// A step can also add to a file by reading it and creating it.
+fn may_extend(step: Step) -> List<Text> { step.inputs().filter(file => step.writes(file)) }
+
 fn declared_flow(job: Job, step: Step) -> Flow {
   Flow {
     step: step.name,
     reads: step.reads.map(file => full_name(job, file)),
     writes: step.files().filter(file => step.writes(file)).map(file => full_name(job, file)),
-    extends: step.extends.filter(file => step.writes(file)).map(file => full_name(job, file)),
+    extends: may_extend(step).map(file => full_name(job, file)),
     clears: (step.creates + step.deletes).map(file => full_name(job, file)),
   }
 }
@@ -39,8 +42,11 @@ pub fn flows_of(job: Job, history: [Outcome], outputs: [List<Output>]) -> List<F
     var flow = declared_flow(job, job.steps[at])
     for output in outputs[at] {
       name = full_name(job, output.file)
-      if output.start == 0 { _ = flow.clears.push_unique(name) }
-      if output.effect is :extended(0) { flow.extends.retain(file => file != name) }
+      flow.clears.retain(file => file != name)
+      if (output.grown_from else output.start) == 0 { flow.clears.push(name) }
+      if output.effect is :extended(0) | :created(_) and output.grown_from is none {
+        flow.extends.retain(file => file != name)
+      }
     }
 
     flows.push(flow)
@@ -49,10 +55,10 @@ pub fn flows_of(job: Job, history: [Outcome], outputs: [List<Output>]) -> List<F
   flows
 }
 
-// The permanent files that the job says it extends, but to which these steps added nothing.
+// The permanent files that the job may extend, but to which these steps added nothing.
 pub fn unextended(job: Job, flows: [Flow]) -> List<Text> {
   extended = Set.of(flows.flat_map(flow => copy flow.extends))
-  declared = Set.of(job.steps.flat_map(step => copy step.extends))
+  declared = Set.of(job.steps.flat_map(step => may_extend(step)))
   declared.keys().filter(file => not is_temporary(file) and not extended.has(file))
 }
 

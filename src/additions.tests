@@ -19,7 +19,11 @@ fn run(job: Job, effect: Effect = :extended(1), start: Size = 10) -> List<Flow> 
     outcomes.push(if history.skip_reason(step, outcomes) is none { :ran(0) } else { :skipped })
   }
 
-  outputs = job.steps.map(step => step.extends.map(file => Output { file, effect, start }))
+  outputs = job.steps.map(step => {
+    step.creates.map(file => Output { file, effect: :created(1) })
+      + step.extends.map(file => Output { file, effect, start })
+  })
+
   flows_of(job, outcomes, outputs)
 }
 

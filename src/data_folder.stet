@@ -5,7 +5,7 @@
 // that the job counts as finished. Its changes are then applied, by this run or the next, and the
 // emptied draft moves to `finished`, where it keeps the job from being run twice in one night.
 // It also has a file `fingerprint`, which tells the job from another of the same name. If the job
-// added nothing to some files that it extends, a file `unextended` names them.
+// added nothing to some files that it may extend, a file `unextended` names them.
 //
 // A rerun's draft gets a name of its own, so nothing ever touches the record of an earlier finish.
 import codec
@@ -70,8 +70,8 @@ fn count_finishes(data: io.Folder, night: Night, job: Job) -> Size {
   count
 }
 
-// The files that the job extends, but to which none of its finishes on this night added anything.
-// Earlier versions of this program named none.
+// The files that the job may extend, but to which none of its finishes on this night added
+// anything. Earlier versions of this program named none.
 pub fn never_extended(data: io.Folder, night: Night, job: Job) -> Set<Text> {
   var files = Set.of(job.files())
   for finish in 0..count_finishes(data, night, job) {

@@ -174,6 +174,35 @@ test "a job that has added nothing on this night may add its records once" with 
   })
 }
 
+test "a step that reads and creates a file may rewrite it again, but not add to it again"
+    with scenarios {
+  (command, exit_code, ledger) = each(
+    ("copy CARDS LEDGER", 1, "old\nwrong\n"),
+    ("clear LEDGER; copy CARDS LEDGER; add LEDGER end", 0, "right\nend\n"),
+    ("say looked", 0, "old\n"),
+  )
+
+  text = """
+    job POST
+    step EDIT
+      reads CARDS LEDGER
+      creates LEDGER
+      run {command}
+    step COPY
+      reads LEDGER
+      creates REPORT
+      run copy LEDGER REPORT
+    step SIGN
+      extends REPORT
+      run add REPORT signed
+    """
+
+  after_finishing(text, () => {
+    _ = run_deck(text, exit_code, "--rerun POST")
+    expect read_file("data/LEDGER") == ledger and read_file("data/REPORT") == "{ledger}signed\n"
+  })
+}
+
 // Its first finish finds LATE empty, so its rerun may add to LEDGER.
 const late_post = """
   job POST
