@@ -6,6 +6,10 @@ they are. That would leave its records there twice, which SPEC.md and rule 3 for
 kept: such a rerun runs, but is given up and saves nothing. The other way would be to take the
 earlier records out, but later jobs may have moved them or built on them.
 
+The program can't always tell whether those records are still there, and then it keeps the rule. So
+a rerun is also given up if they were taken out by hand and other records were left, if the file was
+made afresh in an earlier run, or if it's restored from a backup that the deck makes.
+
 ## Rules that must always hold
 1. A restart never begins at a step whose temporary inputs are gone, nor at one that leads to such
    a step.
@@ -70,6 +74,8 @@ earlier records out, but later jobs may have moved them or built on them.
 - A mistake in `--restart` or `--rerun` is found before the data folder is opened, whether or not
   its job has finished.
 - A rerun that creates or deletes a file replaces all of it, even what other jobs have added since.
+- A job that an earlier version recorded as finished is taken to have added to every file that it
+  extends, or both reads and creates.
 - A rerun that's held or stopped is unfinished in that run, like one that's given up.
 - A job that follows a held job is held by the same rule as if that one had been given up.
 - A job that was given up, stopped or killed begins at its first step in the next run, unless

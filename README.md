@@ -19,7 +19,8 @@ That runs the jobs in a *deck* on the files in the folder `data`. Part of its lo
 
 A job finishes once a night. After mending a job, or after a crash, give the same command again to
 run just the jobs that are left, each from its first step or [from one that you
-choose](#restarting-a-job-by-hand). For the next night, add `--night 2`. `--initiators N` sets how
+choose](#restarting-a-job-by-hand). `--rerun JOB` [runs a finished job
+again](#rerunning-a-finished-job). For the next night, add `--night 2`. `--initiators N` sets how
 many jobs may run at once, which is otherwise 32.
 
 A run is refused, and starts no job, for the first of these reasons that holds. It still completes
@@ -85,6 +86,40 @@ Work is kept when a job is given up because a step failed with no restarts left,
 file. It's in `.restart/kept` in the data folder, and only the user who ran the job can read it. It
 outlasts a rejection, a stop and a kill. It's removed when its job finishes, when newer work
 replaces it, or once any job finishes on a later night.
+
+## Rerunning a finished job
+A job can finish well on a wrong input. Correct the input, and name each job that's to run again.
+
+    tmp/main night.deck data --rerun ROSTER --rerun PRINT
+
+    0:00:00.0  the job is being rerun: it had already finished on night 1
+
+It begins at its first step, on the files as they are when its turn comes, with `$ATTEMPT` at 1. It
+waits, is held and is restarted like any other job. Finished jobs that aren't named are still
+skipped, even if they read what it writes. A named job that hasn't finished on this night just runs.
+A job that isn't in the deck, is named twice or is also named by `--restart` refuses the run. So does
+a finished job that has been edited, named or not.
+
+A rerun that doesn't finish counts as unfinished in that run, and holds later jobs. It saves nothing
+and keeps no work. Its earlier finish still stands, so a later run without the option skips it.
+
+**A rerun doesn't add its records twice.** If one of its steps has added to a file that may still
+have what the job added earlier that night, it's given up once its steps have run.
+
+    0:00:00.0  the job is given up: ADD adds to LEDGER, which may still have the records from its earlier finish
+                 none of its changes are saved, so that no record is added twice
+
+A rerun may add to a file in any of these cases:
+- The file is missing or empty.
+- It has been made afresh in this run, by an earlier step or an earlier job. So to redo a ledger,
+  rerun the job that creates it along with each one that extends it.
+- The job's earlier finishes on this night put no added records in it.
+
+That goes by what the deck declares, and not by the records' bytes. Whatever a step reads is taken
+to end up in each file that it writes, so a file that's made from a copy of itself isn't afresh. A
+step that reads and creates a file has added to it if it leaves the old bytes with more after them.
+Records that a command merges in some other way aren't noticed, and nor is a copy that's made by
+hand or by a job that's no longer in the deck.
 
 ## The deck
 Each line is one statement. Indentation is free, and a line that begins with `#` is a comment. Names
@@ -165,14 +200,24 @@ are only tested. So is that each kept record is saved once and no other job's is
 are run four times, with mends, hand edits and right and wrong choices, against a model. A fixed
 restart is killed before each file operation, and meets power cuts and disk failures.
 
+**Reruns.** Proved:
+- The jobs that may be rerun are just those that `--rerun` names, and `--restart` names none of them.
+- A rerun begins at its first step and keeps no work. It's only saved once a look for repeated
+  additions has found none.
+
+What that look finds is only tested. Drawn nights with reruns are compared with a model, which also
+tracks where each job's added records really are. It's only tested, too, that a named job isn't
+skipped, that a rerun is saved in full or not at all, and that its job still counts as finished. A
+fixed rerun is killed before each file operation, and meets power cuts and disk failures.
+
 **Appended records.** Proved:
 - Before a step's command runs, its copy of each file that it extends is replaced by the version
   that the kept steps left, or emptied if there's none. It never comes from a step that was undone.
   Supplying its final newline after that is only tested.
 - If commands only add to what they're given, that version has each kept step's records once, unless
   a later step has replaced or deleted the file, and has none from a step that was undone.
-- A job is only started once a look for its record of finishing on this night has found none.
-  Writing that record, and finding it, are only tested.
+- Unless it's being rerun, a job is only started once a look for its record of finishing on this
+  night has found none. Writing that record, and finding it, are only tested.
 - A job's turn saves it at most once, from the versions that its last history left, and only after
   all of them are drafted and synced. Saving replaces and removes whole files, so repeating it can't
   add to one.
