@@ -171,25 +171,26 @@ Noticing such a change has limits, since other programs aren't locked out:
   file open, and saves over the job's changes later.
 
 ## What's proved, and what's tested
-The proofs hold for every job and every history of result codes. They take the jobs as they were
-read from the deck, and trust the disk to do what it's asked. None of them is about a crash.
+The proofs hold for every job, whatever codes its steps end with. They go by what the deck declares,
+as it was read, and trust the disk to do what it's asked. None of them is about a crash, or about
+the bytes in a file.
 
 **Restarts.** Proved:
 - However often a job is restarted, and whatever codes its steps end with, no step is run that reads
   or extends a temporary file as it was written before the latest restart's step.
 - A restart goes back to exactly the chosen step. In one run, a job is restarted no more often than
   its limit, and a failed step only gives it up for lack of restarts once they're all used.
-- Each later step, up to the one that failed, is ruled out by a way of going on in which the step
-  that's named really runs and misses the lost file. The choice marks that step as sure to run just
-  when no way skips it. The one exception is the cautious rule, which is only used past 1,000 mixes.
+- It goes back no further than it has to. For each step that it passes over, it names a lost file
+  and a step that could really run and need it, and is right about whether that one is sure to run.
+  The one exception is the cautious rule, which is only used past 1,000 mixes.
 - A job is only saved once each step is recorded with a code that it accepts, or has been skipped as
   the recorded codes call for. That those are the commands' own codes is only tested.
 
 **Restarts by hand.** Proved, given the kept steps as they were read back and the files that were
 found to have changed:
-- A step is granted just when the three rules allow it, and the kept codes are ones that the job
-  could have had. `--restart JOB` takes the latest such step. A step is only called unsafe for a
-  miss that can really happen, or by the cautious rule.
+- A step is granted just when [the three rules](#restarting-a-job-by-hand) allow it, and the kept
+  codes are ones that the job could have had. `--restart JOB` takes the latest such step. A step is
+  only called unsafe if a lost file could really be needed, or by the cautious rule.
 - So a restart by hand never builds on an edited or stale step. No step that then runs reads or
   extends a temporary file as a kept step wrote it.
 - A rejected job runs no step. After a right choice no kept step runs again, even if the job fails
@@ -202,50 +203,56 @@ restart is killed before each file operation, and meets power cuts and disk fail
 
 **Reruns.** Proved:
 - The jobs that may be rerun are just those that `--rerun` names, and `--restart` names none of them.
-- A rerun begins at its first step and keeps no work. It's only saved once a look for repeated
-  additions has found none.
+- A rerun begins at its first step and keeps no work.
+- Every rerun is checked for repeated additions, and is only saved if none is found.
 
-What that look finds is only tested. Drawn nights with reruns are compared with a model, which also
-tracks where each job's added records really are. It's only tested, too, that a named job isn't
-skipped, that a rerun is saved in full or not at all, and that its job still counts as finished. A
-fixed rerun is killed before each file operation, and meets power cuts and disk failures.
+**It isn't proved that a rerun never leaves a record twice, and today it can.** The check is only
+tested, on drawn nights against a model, and only covers the files that the rerun itself adds to. So
+if another job has moved the first records on to a master file, the rerun's may follow them there in
+that run or a later one. [REVIEWS.md](REVIEWS.md) has that bug, and the check's other gaps.
+
+It's only tested, too, that a named job isn't skipped, that a rerun is saved in full or not at all,
+and that its job still counts as finished. A fixed rerun is killed before each file operation, and
+meets power cuts and disk failures.
 
 **Appended records.** Proved:
-- Before a step's command runs, its copy of each file that it extends is replaced by the version
-  that the kept steps left, or emptied if there's none. It never comes from a step that was undone.
+- Before its command runs, a step gets a fresh copy of each file that it extends, as the steps before
+  it left the file, or an empty one if there's none. It never comes from a step that was undone.
   Supplying its final newline after that is only tested.
-- If commands only add to what they're given, that version has each kept step's records once, unless
-  a later step has replaced or deleted the file, and has none from a step that was undone.
-- Unless it's being rerun, a job is only started once a look for its record of finishing on this
-  night has found none. Writing that record, and finding it, are only tested.
-- A job's turn saves it at most once, from the versions that its last history left, and only after
-  all of them are drafted and synced. Saving replaces and removes whole files, so repeating it can't
-  add to one.
-- No job starts until the run has taken the folder's lock and applied each save that it finds ready.
+- So if commands only add to what they're given, a restart repeats no record. The file has each
+  earlier step's records once, unless it has been replaced or deleted since, and none from a step
+  that was undone. That leaves out whatever it held before the job started, as on a rerun.
+- Unless it's being rerun, a job is only started if no record is found that it has finished on this
+  night. Writing that record, and finding it, are only tested.
+- A run saves a job at most once, from its steps' final files, and only after all of those are on
+  the disk. Saving replaces and removes whole files, so repeating it can't add to one.
+- No job starts until the run has locked the data folder, and has taken up each save that a killed
+  run left unfinished. That the lock then keeps a second run out is only tested.
 - After that it looks for a reason to refuse the run. If it finds one, it starts no job and exits
   with 2. Finding the reasons is only tested.
 
-That the pieces add up to the right bytes on the disk is only tested. So is that no record is added
-twice, and that a job is saved in full or not at all, through a kill, a power cut or a disk failure.
+That a save puts every file in place, with the right bytes, is only tested. So is that a kill, a
+power cut or a disk failure adds no record twice, and leaves each job saved in full or not at all.
 
 **Sharing files.** Proved:
 - The scheduler never has two jobs running if one declares that it changes a permanent file and the
   other declares that it uses it, nor more jobs than it has initiators.
-- It keeps a job waiting for another just when an earlier job that it clashes with hasn't ended.
-  Otherwise it holds the job just when one that it depends on has ended without finishing. Otherwise
-  it starts the job, unless every initiator is busy. The job and the file that it names are a real
-  cause.
+- A job waits for an earlier one just while that one hasn't ended and they share a permanent file,
+  unless both only read it. After that, it's held just if such a job didn't finish, unless both only
+  extend the files at issue. Otherwise it starts, unless every initiator is busy. The job and the
+  file that the scheduler gives as the reason are a real cause.
 - So a job that reads a permanent file only starts once each earlier job that changes it has
   finished. And if nothing is running, the first job that's left isn't told to wait.
 - A job runs its commands and uses its files only after the scheduler has started it, and before it
   tells the scheduler that it has ended. It counts as finished there just when it has been saved.
 
-That a waiting job is woken, that the scheduler is given the `--initiators` limit and told of jobs
-that finished in an earlier run, and that no process outlives its step, are only tested.
+It's only tested that the scheduler is given the deck's jobs and the `--initiators` limit, and is
+told which jobs finished in an earlier run. So is that a waiting job is woken, and that no process
+outlives its step.
 
 **Changes from outside.** It's proved that a job's files are watched from before its first step, and
-that it's only saved if a look at them after its draft has found nothing. What a look finds is only
-tested.
+that it's only saved if a last look at them, once its changes are ready to save, has found nothing.
+What a look finds is only tested.
 
 **Only tested:**
 - **The final log.** Drawn nights, which use up restarts and give repeated steps other codes, are
