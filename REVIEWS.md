@@ -76,3 +76,126 @@ README.md or NOTES.md names the first five of these. Each was tried, and could h
   97 MB (2 s, and 1.8 GB of work files).
 
 Not tried: power cuts, a full data disk, and running as a user other than root.
+
+## 2027-01-09, of 91a9db7: a second review
+Three more bugs were found. The one above is still there.
+
+### Bug 1: a killed run's command lives on, and adds its records to the next run's file
+`data/CARDS` has the one record `bob 35`, and this is `deck`:
+
+    job POST
+    step ADD
+      reads CARDS
+      extends LEDGER
+      run (sleep 3; cat "$PWD/CARDS" >> "$PWD/LEDGER")
+
+Kill the run by its program's path, and run the night again at once:
+
+    "$PWD/tmp/main" deck data &
+    sleep 1
+    kill -9 $(pidof "$PWD/tmp/main")
+    tmp/main deck data
+
+**The right answer** has `bob 35` in LEDGER once. Rule 3 of NOTES.md says so "even if the command is
+killed and run again". The step only touches the files that it declares, in its own folder.
+
+**What it did:** the second run exits with 0, its log says "made an addition of 2 records to
+LEDGER", and LEDGER has `bob 35` twice. A Python step that calls `Path("LEDGER").resolve()`, works
+for a while and then adds to that path does the same.
+
+It takes both of these:
+- The kill also reaches the run's helper process, `stet-exec`, which that `pidof` lists. A kill of
+  the run's own id, or of its process group, leaves one record. A kill of the helper alone leaves
+  two with no second run: the job is restarted, and exits with 0.
+- The command opens the file by its full path, after the step has begun again. With `>> LEDGER`
+  there's one record.
+
+### Bug 2: a rerun is given up over records that were never added, if the job sorts a work file
+`data/CARDS` has `bob 35`, `data/ERRORS` has `old error`, and this is `deck`:
+
+    job ROSTER
+    step COPY
+      reads CARDS
+      creates TEMP.W
+      run cp CARDS TEMP.W
+    step SORT
+      reads TEMP.W
+      creates TEMP.W
+      run sort -o TEMP.W TEMP.W
+    step PRINT
+      reads TEMP.W
+      creates ROSTER
+      extends ERRORS
+      run cp TEMP.W ROSTER; sed -n '/?/p' TEMP.W >> ERRORS
+
+Run:
+
+    tmp/main deck data
+    echo 'cy ?' >> data/CARDS
+    tmp/main deck data --rerun ROSTER
+
+**The right answer** is that the rerun finishes, with a new ROSTER, and `cy ?` in ERRORS. README.md
+lets a rerun add to a file if "the job's earlier finishes on this night put no added records in it".
+The first finish added nothing to any file, and SORT left TEMP.W as it was.
+
+**What it did:** it exits with 1 and saves nothing, since "PRINT adds to ERRORS, which may still have
+the records from its earlier finish". Without the step SORT, the same rerun finishes.
+
+### Bug 3: a `chmod` that leaves a file's mode as it was counts as an edit
+`data/CARDS` has `bob 35`, with mode 644. There's no RATES yet, and this is `deck`:
+
+    job PAY
+    step EDIT
+      reads CARDS
+      creates HOURS
+      run cp CARDS HOURS
+    step POST
+      reads HOURS RATES
+
+Run:
+
+    tmp/main deck data
+    echo 'bob 20' > data/RATES
+    chmod -R u+w data
+    tmp/main deck data --restart PAY:POST
+
+**The right answer** is to restart at POST, as the first log advises. CARDS hasn't been edited, and
+NOTES.md says "A `chmod` or `chown` isn't a change".
+
+**What it did:** it exits with 1, and rejects the choice because "CARDS has been edited". With
+`chmod g+w data/CARDS`, which does change the mode, the job finishes. Likewise, `chmod 644` of a
+LEDGER that already has that mode gives up a running job that extends it, and its work is dropped.
+
+### For the owner to decide
+Each was tried, and could hurt a user. The second and third were run as root with no capabilities,
+which stands in for an ordinary user.
+1. **A step gets no copy of a file that it only `deletes`.** So `run rm DAILY` fails. Worse, with
+   `extends MASTER`, `deletes DAILY` and no `reads`, `cat DAILY | sort >> MASTER` ends with 0. DAILY
+   is deleted, MASTER gets nothing, and only `cat`'s complaint in the log tells. README.md speaks of
+   "copies of the files that its step declares".
+2. **Saving a shared file can lock its other users out,** with exit 0. Another user's file of mode
+   644 was extended, and then belonged to the user who ran the night. A file of mode 640, in a group
+   that this user isn't in, became 600, though NOTES.md says that a file keeps its permissions. The
+   only warning is one line on standard error, which names no file.
+3. **A file that can't be removed leaves a job half saved, and blocks the folder.** In a sticky data
+   folder, a job extended A and deleted another user's B. The run exits with 3, with A changed and B
+   still there. The next run exits with 2, and starts no job.
+4. **An ordinary Python program can fail every time.** One that uses a `multiprocessing` pool with
+   the `spawn` method, and closes it, "left a process running" in 30 tries out of 30.
+5. **Damaged kept records are saved without a word.** With one bit changed in `.restart/kept`,
+   `--restart` saved `ann 41` for `ann 40`, and exited with 0.
+
+### What was tried, and held
+- 605 runs in which real file calls failed with "no space left", once or from then on, while a job
+  was being kept, restarted by hand or saved. After another run, each record was there once.
+- Kept work cut short at every byte, which always gave the job up and changed no file.
+- A file of 4.6 GB that's extended, kept and restarted by hand (under 30 s a run).
+- Read-only files and locked folders with no capabilities, a dangling link, and a step that removes
+  its own folder. As root, a saved file keeps its owner, access list and extended attributes.
+- 600 jobs that each run their own copy of a program, and one job's orphan while another job ends.
+- A run with SIGCHLD ignored, with its standard streams closed, or suspended past a time limit. A
+  deck from a pipe, and extreme time limits and nights.
+- 3,000 jobs that extend one file (20 s), 5,000 steps (6 s), 5,000 files in a step (7 s), and a
+  restart through 900 steps with 512 mixes of codes (17 s).
+
+Not tried: power cuts, a disk that's really full, and a real second user.
