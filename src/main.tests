@@ -81,6 +81,14 @@ test "a job's steps pass files along, and a result code skips one" with scenario
   })
 }
 
+test "a command can use the records of a file that its step deletes" with scenarios {
+  text = "job SWEEP\nstep MOVE\nextends LEDGER\ndeletes CARDS\naccepts 99\nrun copy CARDS LEDGER"
+  with_deck(text, () => {
+    _ = run_night()
+    expect read_file("data/LEDGER") == "old\nann\nbob\n" and read_file("data/CARDS") is none
+  })
+}
+
 test "a job finishes once a night" with scenarios {
   with_deck("job A\nstep S\nextends LEDGER\nrun add LEDGER a", () => {
     _ = run_night()

@@ -96,6 +96,25 @@ END
 expect_exit 0 linked
 ls -l data/KEY | grep -q '^-rw-------'
 
+# A command gets a copy of each file that its step deletes, if there's one, and may remove it.
+echo 'bob 35' > data/DAILY
+echo old > data/MASTER
+echo x > data/SPARE
+cat > sweep <<'END'
+job SWEEP
+  step MOVE
+    extends MASTER
+    deletes DAILY
+    run cat DAILY | sort >> MASTER
+  step SCRAP
+    deletes SPARE ABSENT
+    run rm SPARE && [ ! -e ABSENT ]
+END
+expect_exit 0 sweep
+expect_file MASTER 'old\nbob 35\n'
+[ ! -e data/DAILY ]
+[ ! -e data/SPARE ]
+
 # Two jobs' files are edited by hand as they run. One edit keeps the size, and puts the time back.
 export DATA="$PWD/data"
 echo 'ann 20' > data/RATES
