@@ -5,8 +5,9 @@ pub data DrawnNight { jobs: List<DrawnJob>, initiators: Int }
 
 pub data DrawnJob { name: Text, restarts: Int, steps: List<DrawnStep> }
 
-// A step copies what it reads into each file that it writes, and then adds a record that names the
-// job, the step and the attempt. `codes` has its result code on each attempt, and it accepts 4.
+// A step copies what it reads or deletes into each file that it writes, and then adds a record that
+// names the job, the step and the attempt. `codes` has its result code on each attempt, and it
+// accepts 4.
 pub data DrawnStep {
   name: Text,
   reads: List<Text> = [],
@@ -81,6 +82,9 @@ fn draw_step(edit rng: random.Rng, job: DrawnJob, habits: [(Text, List<Use>)]) -
 
 pub fn DrawnStep.writes(self) -> List<Text> { @creates + @extends }
 
+// The files that it deletes without declaring that it reads them. These may be missing.
+pub fn DrawnStep.sweeps(self) -> List<Text> { @deletes.filter(file => not @reads.has(file)) }
+
 pub fn DrawnSkip.statement(self) -> Text { "skip if S{@step} {@symbol} {@code}" }
 
 pub fn DrawnNight.deck_text(self) -> Text {
@@ -106,6 +110,7 @@ fn command(job: DrawnJob, step: DrawnStep) -> Text {
   var parts: List<Text> = [sign_in]
   for output in step.writes() {
     for input in step.reads { parts.push("copy {input} {output}") }
+    for input in step.sweeps() { parts.push("sweep {input} {output}") }
     parts.push("add {output} {job.name}.{step.name}.$ATTEMPT")
   }
 

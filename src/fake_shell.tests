@@ -1,9 +1,10 @@
 // Stands in for /bin/sh on the simulated machine. A line has commands with `;` between them:
 //
 //     add FILE RECORD    copy FROM TO    clear FILE    say WORD    sleep SECONDS    exit CODE
-//     mkdir FOLDER       chmod MODE FILE
+//     mkdir FOLDER       sweep FROM TO   chmod MODE FILE
 //
-// `on N` in front of a command keeps it to the job's Nth attempt. `copy` adds to the end of TO.
+// `on N` in front of a command keeps it to the job's Nth attempt. `copy` adds to the end of TO, and
+// so does `sweep`, unless FROM is missing.
 // `$ATTEMPT` is the only variable. `sign JOB STEP` writes in the logbook, which a test can read.
 import file_details
 import io
@@ -35,6 +36,7 @@ fn run_command(words: [Str]) -> u8? {
     ["on", wanted, ..] => if attempt() == wanted { return run_command(words[2..]) }
     ["add", file, record] => add(file, "{record}\n")
     ["copy", from, to] => add(to, io.read_text("./{from}"))
+    ["sweep", from, to] => if io.exists("./{from}") { add(to, io.read_text("./{from}")) }
     ["clear", file] => io.save("./{file}", "", durable: false)
     ["mkdir", folder] => io.make_folders(system.any_path(folder), durable: false)
     ["chmod", mode, file] => file_details.chmod(system.any_path(file), octal(mode))

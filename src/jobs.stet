@@ -66,6 +66,13 @@ pub fn Step.files(self) -> List<Text> { Set.of(@reads + @creates + @extends + @d
 // The files whose records the step is given.
 pub fn Step.inputs(self) -> List<Text> { @reads + @extends.filter(file => not @reads.has(file)) }
 
+// Whether the step may use the records that the file has when it begins.
+pub fn Step.takes_in(self, file: Text) -> Bool {
+  @reads.has(file)
+    or @extends.has(file)
+    or (@deletes.has(file) and @command is not none and not is_temporary(file))
+}
+
 // Whether the step leaves a new version of the file.
 pub fn Step.writes(self, file: Text) -> Bool {
   (@creates.has(file) or @extends.has(file)) and not @deletes.has(file)
@@ -75,3 +82,6 @@ pub fn Step.writes(self, file: Text) -> Bool {
 pub fn Step.changes(self, file: Text) -> Bool {
   @creates.has(file) or @extends.has(file) or @deletes.has(file)
 }
+
+// Whether the step declares the file in any way.
+pub spec fn Step.uses(self, file: Text) -> Bool { @reads.has(file) or @changes(file) }

@@ -145,7 +145,7 @@ pub fn files_after(job: DrawnJob, kept: [Run], before: Files) -> Files {
   for at, run in kept {
     if run.code is none { continue }
     step = job.steps[at]
-    var records = step.reads.flat_map(file => copy files[file])
+    var records = copied_records(step, files)
     records.push("{job.name}.{step.name}.{run.attempt}")
     for file in step.creates { files[file] = records }
     for file in step.extends { files.get_or_insert(file, []).extend(records) }
@@ -155,8 +155,12 @@ pub fn files_after(job: DrawnJob, kept: [Run], before: Files) -> Files {
   files
 }
 
+fn copied_records(step: DrawnStep, given: Files) -> List<Text> {
+  (step.reads + step.sweeps().filter(file => given.has(file))).flat_map(file => copy given[file])
+}
+
 fn outputs(step: DrawnStep, given: Files) -> List<Text> {
-  records = (step.reads.sum(file => given[file].size) + 1).with_noun("record", "records")
+  records = (copied_records(step, given).size + 1).with_noun("record", "records")
   step.creates.map(file => "a new {file} of {records}")
     + step.extends.map(file => "an addition of {records} to {file}")
 }

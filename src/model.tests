@@ -6,8 +6,9 @@ pub type Use = nothing | reads | creates | extends | deletes | reads_and_deletes
 pub type Attempt = Int where 1 <= it <= 3
 pub type Seconds = Int where 0 <= it <= 3
 
-// A step copies what it reads into each file that it writes, and then adds a record of its own.
-// It's skipped, if it's `optional`, when the step before it warns.
+// A step copies what it reads into each file that it writes, and tries the same with what it only
+// deletes. Then it adds a record of its own. It's skipped, if it's `optional`, when the step before
+// it warns.
 pub data StepSketch {
   uses: [Use; 4],
   warns: Bool,
@@ -51,6 +52,7 @@ pub fn deck_text(night: NightSketch) -> Text {
       text.add("run sleep {step.takes}; ")
       for output in files_used(step, at, writing) {
         for input in files_used(step, at, reading) { text.add("copy {input} {output}; ") }
+        for input in files_used(step, at, [:deletes]) { text.add("sweep {input} {output}; ") }
         text.add("add {output} J{number}.S{at}; ")
       }
 
@@ -100,6 +102,10 @@ fn run_job(number: Int, job: [StepSketch], before: Files) -> Files? {
 
     var records = ""
     for input in files_used(step, at, reading) { records.add(try files.get(input)) }
+    for input in files_used(step, at, [:deletes]) {
+      if not input.starts_with("TEMP.") and files.get(input) is some(text) { records.add(text) }
+    }
+
     records.add("J{number}.S{at}\n")
     for file in files_used(step, at, [:creates]) { files[file] = records }
     for file in files_used(step, at, [:extends]) { files.get_or_insert(file, "").add(records) }

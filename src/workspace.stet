@@ -81,12 +81,17 @@ pub fn Workspace.prepare(self, history: [Outcome]) {
   claim never uses files except [io.Folder.make_folders, Workspace.prepare_file]
   claim before Workspace.prepare_file(_, given, _) { given == history }
   claim if succeeds {
-    every file in @job.steps[history.size].extends { Workspace.prepare_file(file: file) returned _ }
+    every file: Text {
+      if @job.steps[history.size].uses(file) { Workspace.prepare_file(file: file) returned _ }
+    }
   }
 
   @make_step_folder(history.size)
   files = @job.steps[history.size].files()
-  prove every file in @job.steps[history.size].extends { files.has(file) }
+  prove every file: Text {
+    if @job.steps[history.size].uses(file) { files.has(file) }
+  }
+
   for file in files { @prepare_file(history, file) }
 }
 
@@ -111,6 +116,11 @@ fn Workspace.prepare_file(self, history: [Outcome], file: Text) {
   }
 
   claim before end_last_record(_, path) { is_extended and path == own_copy }
+
+  // A command misses no records that its step declares, so none are deleted unseen.
+  claim if succeeds and @job.steps[history.size].takes_in(file) {
+    io.Folder.copy_file returned _ or @is_absent(history, file)
+  }
 
   step = @job.steps[history.size]
   if step.inputs().has(file) and @locate(history, file) is some(source) {
