@@ -48,7 +48,8 @@ made afresh in an earlier run, or if it's restored from a backup that the deck m
 - A step that extends a file finds the supplied newline already in its copy. So if its addition
   begins with a newline, that's an empty record. An addition's own last record is saved as the step
   wrote it.
-- A step that both reads and creates a file gets its old records, and may rewrite them.
+- A step that both reads and creates a file gets its old records, and may rewrite them. A command
+  also gets the old records of a permanent file that its step both creates and deletes.
 - Changes to a file that a step only reads are dropped. So are files that it doesn't declare, which
   the log names.
 - An existing file keeps its own permissions, so a step's `chmod` of it is dropped without a word. A

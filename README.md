@@ -133,7 +133,7 @@ are in capitals. A file is temporary if its name begins with `TEMP.`, and otherw
 | `reads FILE…` | It needs these files. |
 | `creates FILE…` | It writes these afresh, in place of any that exist. |
 | `extends FILE…` | It adds records to these, with `>>`. One that's missing starts empty. If a file's last record has no newline, one is supplied before the addition, and the log says so. A step that adds nothing leaves the bytes as they were. |
-| `deletes FILE…` | These are deleted when it has ended well. |
+| `deletes FILE…` | These are deleted when it has ended well. Its command gets a copy of each permanent one that exists, and may remove that copy. To get a temporary one, it needs `reads` too. |
 | `skip if STEP > N` | Skips it by an earlier step's result code. There are also `=`, `!=`, `<`, `<=` and `>=`. If there are several of these lines, any one is enough. |
 | `accepts N` | The highest result code that isn't a failure. The default is 0. |
 | `time 90s` | It fails if it runs for longer. The default is no limit. |
@@ -219,6 +219,8 @@ meets power cuts and disk failures.
 - Before its command runs, a step gets a fresh copy of each file that it extends, as the steps before
   it left the file, or an empty one if there's none. It never comes from a step that was undone.
   Supplying its final newline after that is only tested.
+- It gets such a copy of each file that it reads, too, and of each permanent one that it deletes,
+  unless the file is missing.
 - So if commands only add to what they're given, a restart repeats no record. The file has each
   earlier step's records once, unless it has been replaced or deleted since, and none from a step
   that was undone. That leaves out whatever it held before the job started, as on a rerun.

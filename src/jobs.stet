@@ -63,10 +63,10 @@ pub fn Job.files(self) -> List<Text> {
 // Every file that the step declares, once each.
 pub fn Step.files(self) -> List<Text> { Set.of(@reads + @creates + @extends + @deletes).keys() }
 
-// The files whose records the step is given.
+// The files that the step reads or extends.
 pub fn Step.inputs(self) -> List<Text> { @reads + @extends.filter(file => not @reads.has(file)) }
 
-// Whether the step may use the records that the file has when it begins.
+// Whether the step is given the file's records, if there's such a file.
 pub fn Step.takes_in(self, file: Text) -> Bool {
   @reads.has(file)
     or @extends.has(file)

@@ -95,7 +95,7 @@ pub fn Workspace.prepare(self, history: [Outcome]) {
   for file in files { @prepare_file(history, file) }
 }
 
-// A file that the step creates starts empty, unless it reads it too, and so does one that it
+// A file that the step creates starts empty, unless it takes it in too, and so does one that it
 // extends and that doesn't exist yet.
 fn Workspace.prepare_file(self, history: [Outcome], file: Text) {
   require history.size < @job.steps.size
@@ -123,7 +123,7 @@ fn Workspace.prepare_file(self, history: [Outcome], file: Text) {
   }
 
   step = @job.steps[history.size]
-  if step.inputs().has(file) and @locate(history, file) is some(source) {
+  if step.takes_in(file) and @locate(history, file) is some(source) {
     @data.copy_file(source, @copy_of(history.size, file), durable: false)
     if step.extends.has(file) { end_last_record(@data, @copy_of(history.size, file)) }
   } else if step.reads.has(file) {

@@ -27,6 +27,25 @@ test "a step gets the files that it declares, and no others" {
   })
 }
 
+test "a command gets each permanent file that its step deletes, as the steps before it left it" {
+  steps =
+    "step A\ncreates G TEMP.T\ndeletes H\nstep B\ncreates I\ndeletes F G H I J TEMP.T\nrun true"
+  with_workspace(steps, workspace => {
+    data = workspace.data
+    for file in ["G", "H", "I"] { data.save(file, "stale\n") }
+    workspace.prepare([])
+    for file in ["G", "TEMP.T"] { data.save(workspace.copy_of(0, file), "new\n") }
+    workspace.prepare([:ran(0)])
+
+    folder = workspace.step_folder(1)
+    files = data.list_names(folder).map(name => "{name}={data.read_text("{folder}/{name}")}")
+    expect files == ["F=old\n", "G=new\n", "I=stale\n"]
+
+    data.remove("{folder}/F")
+    expect workspace.outputs([:ran(0)]).is_empty() and workspace.tidy(1).is_empty()
+  })
+}
+
 test "a step can't read a file that's missing or deleted" {
   with_workspace("step A\nreads G\ndeletes F\nstep B\nreads F", workspace => {
     expect workspace.prepare([]) fails MissingInput { file: "G" }
