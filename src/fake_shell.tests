@@ -13,13 +13,46 @@ import tasks
 
 pub data Entry { time: MonotonicTime, job: Text, step: Text }
 
-pub data Entries { entries: List<Entry> = [] }
+// `haunted` has the folders of each job's commands that have begun, and haven't ended well.
+pub data Entries { entries: List<Entry> = [], haunted: List<(Text, Text)> = [] }
 
 fn Entries.sign(edit self, take entry: Entry) { @entries.push(entry) }
 
 fn Entries.all(self) -> List<Entry> { @entries }
 
-pub shared port Logbook = Entries { sign, all }
+// Returns the job's folders that were haunted already.
+fn Entries.haunt(edit self, take job: Text, take folder: Text) -> List<Text> {
+  earlier = @haunted.filter(place => place.0 == job).map(place => copy place.1)
+  @haunted.push((job, folder))
+  earlier
+}
+
+fn Entries.leave(edit self, folder: Text) {
+  _ = @haunted.remove(@haunted.find_last_where(place => place.1 == folder) else panic("not there"))
+}
+
+pub shared port Logbook = Entries { sign, all, haunt, leave }
+
+// Runs a drawn command. One that fails or is killed leaves a process behind for good. Whenever a
+// later command of its job begins, that adds a record to each file at its own folder's path.
+pub fn run_with_leftovers() -> u8 {
+  line = Env.args().last() else panic("the shell needs a line")
+  job = line.words().get(1) else panic("a drawn command signs first")
+  folder = io.real_path(".") catch _ { return 99 }
+  for old in Logbook.haunt(job, folder) {
+    add_to_each(system.any_path(old)) catch _ {}  // The folder may be gone.
+  }
+
+  code = run()
+  if code <= 4 { Logbook.leave(folder) }
+  code
+}
+
+fn add_to_each(folder: Path) {
+  for name in io.list_names(folder) {
+    io.open_to_write("{folder}/{name}", durable: false).add("leftover\n")
+  }
+}
 
 pub fn run() -> u8 {
   line = Env.args().last() else panic("the shell needs a line")

@@ -1,4 +1,5 @@
-// These tests run the real main on drawn nights, and read the whole log.
+// These tests run the real main on drawn nights, and read the whole log. In all of them, a command
+// that fails or is killed goes on writing, which mustn't change any later try or run.
 import random
 import sim
 import unix
@@ -23,11 +24,16 @@ fn first_files() -> Files {
 
 // Runs a scene on a machine that has the night's deck and the first files.
 fn with_night(night: DrawnNight, scene: fn()) {
-  scenarios.run(main.main, autostart: false, other_programs: _ => fake_shell.run(), () => {
-    write_file("deck", night.deck_text())
-    for file, records in first_files() { write_file("data/{file}", records.join("\n") + "\n") }
-    scene()
-  })
+  scenarios.run(
+    main.main,
+    autostart: false,
+    other_programs: _ => fake_shell.run_with_leftovers(),
+    () => {
+      write_file("deck", night.deck_text())
+      for file, records in first_files() { write_file("data/{file}", records.join("\n") + "\n") }
+      scene()
+    },
+  )
 }
 
 fn saved_files() -> Files {
