@@ -30,6 +30,7 @@ made afresh in an earlier run, or if it's restored from a backup that the deck m
 12. A job that has finished on a night only runs again on that night if `--rerun` names it.
 13. A rerun is saved in full or not at all, and the job still counts as finished afterwards, even
     through a kill.
+14. A command left over from an earlier try or run never changes a later one's files.
 
 ## Other rules that a user would notice
 - A step runs a real shell command on real files. Every result code but 0 is a failure, unless the
@@ -59,6 +60,8 @@ made afresh in an earlier run, or if it's restored from a backup that the deck m
   a kept step has changed it, or one that can't be skipped will. A `chmod` or `chown` isn't a
   change.
 - Only the user who runs a night can look into its steps' folders, or clear them after a kill.
+- A leftover command isn't looked for, waited for or killed. If it keeps making files in its folder,
+  a later run removes that.
 - A restart also takes back the deletions of the steps that it repeats.
 - A job holds all of its files from start to end, even those of steps that turn out to be skipped.
 - Work is kept by night and name. So a job that's given up or finishes on one night leaves alone

@@ -145,6 +145,10 @@ A command runs in a folder that has only copies of the files that its step decla
 sandbox.** Commands have your rights, so run only decks that you trust. What they do outside that
 folder isn't undone or kept apart from other jobs.
 
+A step's processes end with it, unless the helper process `stet-exec` is killed. Then they may live
+on, but each try of a step has a folder with a path of its own, so what they write there is never
+used.
+
 ## What happens
 - **A failure loses all of the job's temporary files.** The job restarts at the latest step from
   which no way of going on runs a step that needs one of them. So a permanent file works as a
@@ -249,8 +253,8 @@ power cut or a disk failure adds no record twice, and leaves each job saved in f
   tells the scheduler that it has ended. It counts as finished there just when it has been saved.
 
 It's only tested that the scheduler is given the deck's jobs and the `--initiators` limit, and is
-told which jobs finished in an earlier run. So is that a waiting job is woken, and that no process
-outlives its step.
+told which jobs finished in an earlier run. So is that a waiting job is woken, and that a step's
+processes end with it.
 
 **Changes from outside.** It's proved that a job's files are watched from before its first step, and
 that it's only saved if a last look at them, once its changes are ready to save, has found nothing.
@@ -263,6 +267,8 @@ What a look finds is only tested.
   commands that misbehave are tested on fixed decks.
 - **The files after a night,** against that model and one in which no step fails. Drawn nights are
   also stopped, killed and cut off from power, and a fixed one meets disk failures too.
+- **That a leftover command changes no later try or run.** In the drawn nights, each command that
+  fails or is killed goes on writing. A script also kills the real helper process.
 - Files' permissions, and that a step's time limit is kept while another job's files are slow.
 - Reading the deck, which names are temporary, the meaning of each comparison, and removing what an
   undone step left in its folder.

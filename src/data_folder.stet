@@ -14,7 +14,7 @@ import io
 import sha256
 import ./history { Outcome, current_version }
 import ./jobs { Job, is_temporary }
-import ./workspace { Workspace, discard, work_folder }
+import ./workspace { Workspace, abandon, work_folder }
 
 const ready_folder = ".restart/ready"
 const finished_folder = ".restart/finished"
@@ -44,7 +44,7 @@ pub fn recover(data: io.Folder) {
     apply(data, name)
   }
 
-  discard(data, work_folder)
+  abandon(data, work_folder)
   remove_spent_work(data, data.list_names(finished_folder))
 }
 

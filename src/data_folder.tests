@@ -15,7 +15,7 @@ fn sample_job() -> Job {
 
 fn finish_job(data: io.Folder) {
   job = sample_job()
-  workspace = Workspace { data, job }
+  workspace = Workspace(data, job)
   workspace.prepare([])
   data.save("{workspace.step_folder(0)}/LEDGER", "old\nnew\n", durable: false)
   draft(workspace, [:ran(0)], [])

@@ -21,7 +21,7 @@ fn with_kept_work(before: Str?, addition: Str, then: fn(Workspace)) {
   data_folder.recover(data)
   if before is some(text) { data.save("F", text) }
   job = deck.parse(steps)[0]
-  workspace = Workspace { data, job }
+  workspace = Workspace(data, job)
   watch = Watch.begin(workspace)
 
   workspace.prepare([])

@@ -229,8 +229,19 @@ test "however a step locks its folders, the night goes on and leaves no work fil
 
     expect run_night().contains("RESTART 1 of 2 is at MAKE")
     expect read_file("data/LEDGER") == "old\na\n"
-    expect not main_host().edit_disk(disk => disk.is_folder("data/.restart/work/A"))
+    expect work_folders().is_empty()
   })
+}
+
+fn work_folders() -> List<Text> {
+  folders = main_host().edit_disk(disk => disk.folders.keys())
+  folders.filter(path => path.starts_with("data/.restart/work/"))
+}
+
+// The folder of a job that's at its first step.
+fn first_step_folder(job: Str) -> Text {
+  work_folders().first_where(path => path.contains("/{job}.") and path.ends_with("/0.0"))
+    else panic("the job isn't running")
 }
 
 fn set_mode(path: Str, mode: Int) {
@@ -607,15 +618,13 @@ test "a time limit holds while another job's scratch files are slow to remove" w
   with_deck(text, () => {
     process = start_command("deck data")
     wait(10s)
-    set_disk_fault(:stalled("data/.restart/work/LITTER/0"))
+    set_disk_fault(:stalled(first_step_folder("LITTER")))
     wait(5m)
     set_disk_fault(:ok)
     expect process.wait_for_exit(1m) == 1
     expect process.stdout().contains("0:01:00.0  S FAILS: it ran past its time limit of 60s")
   })
 }
-
-fn is_used_by_late(path: Str) -> Bool { "data/.restart/work/LATE/0".starts_with(path) }
 
 // BUSY's commands take 20 s each, so its files hang before each kind of work on them.
 test "wherever and whenever one job's files hang, another job keeps its time" with scenarios {
@@ -640,7 +649,9 @@ test "wherever and whenever one job's files hang, another job keeps its time" wi
     process = start_command("deck data")
     wait(each(10s, 30s, 50s, 70s))
     paths = main_host().edit_disk(disk => disk.files.keys() + disk.folders.keys())
-    place = each(paths.filter(path => path.starts_with("data/") and not is_used_by_late(path)))
+    used_by_late = first_step_folder("LATE")
+    place =
+      each(paths.filter(path => path.starts_with("data/") and not used_by_late.starts_with(path)))
     set_disk_fault(:stalled(place), optional: true)
     wait(5m)
     set_disk_fault(:ok, optional: true)

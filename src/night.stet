@@ -212,7 +212,7 @@ fn run_job(shift: Shift, job: Job, is_rerun: Bool, edit log: JobLog) -> Ending {
     if is_rerun { check_additions returned _ }
   }
 
-  workspace = Workspace { data: shift.data, job }
+  var workspace = Workspace(shift.data, job)
   log.note("the job starts")
   var aftermath = "its permanent files are as they were before it started"
   var to_keep: Work? = none, flows = List<Flow>()
@@ -224,7 +224,7 @@ fn run_job(shift: Shift, job: Job, is_rerun: Bool, edit log: JobLog) -> Ending {
       Work { watch, history: [], outputs: [] }
     }
 
-    done = runner.run_steps(workspace, kept, shift.data_path, edit log)
+    done = runner.run_steps(edit workspace, kept, shift.data_path, edit log)
     flows = flows_of(job, done.history, done.outputs)
     if is_rerun { check_additions(workspace, shift.night, flows) }
     unextended = additions.unextended(job, flows)

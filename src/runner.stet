@@ -40,7 +40,7 @@ pub spec fn can_go_on(job: Job, history: [Outcome]) -> Bool {
 
 // Runs the rest of the job after the `kept` work, which is in its workspace, and returns the
 // work of every step. `data_path` is the path of the workspace's data folder.
-pub fn run_steps(workspace: Workspace, kept: Work, data_path: Path, edit log: JobLog) -> Work {
+pub fn run_steps(edit workspace: Workspace, kept: Work, data_path: Path, edit log: JobLog) -> Work {
   proved require can_go_on(workspace.job, kept.history)
 
   // No kept step is run again, even after a failure.
@@ -49,12 +49,12 @@ pub fn run_steps(workspace: Workspace, kept: Work, data_path: Path, edit log: Jo
 
   // However often the job has been restarted, no step is run that needs a lost file.
   claim before run_step(_, _, _, progress, _) {
-    not restart.needs_a_file_from_before(workspace.job, progress.history, progress.restarted_at)
+    not restart.needs_a_file_from_before(old workspace.job, progress.history, progress.restarted_at)
   }
 
   // Each call but the last is a restart, and one that's over the limit gives the job up.
   claim before go_back(_, _, progress, _) {
-    go_back.calls.size == progress.restarts <= workspace.job.max_restarts
+    go_back.calls.size == progress.restarts <= old workspace.job.max_restarts
   }
 
   // Every step has either passed or been skipped, as the codes that were kept call for.
@@ -96,7 +96,7 @@ pub fn run_steps(workspace: Workspace, kept: Work, data_path: Path, edit log: Jo
       }
       :failed(reason) => {
         log.note("{step.name} FAILS: {reason}")
-        go_back(workspace, watch, edit progress, edit log)
+        go_back(edit workspace, watch, edit progress, edit log)
       }
     }
   }
@@ -149,7 +149,7 @@ fn run_step(
 }
 
 // After a failure, undoes the job as far as its latest safe step.
-fn go_back(workspace: Workspace, watch: Watch, edit progress: Progress, edit log: JobLog) {
+fn go_back(edit workspace: Workspace, watch: Watch, edit progress: Progress, edit log: JobLog) {
   require progress.history.size < workspace.job.steps.size
   claim if succeeds {
     old progress.restarts + 1 == progress.restarts <= workspace.job.max_restarts
@@ -188,7 +188,7 @@ fn go_back(workspace: Workspace, watch: Watch, edit progress: Progress, edit log
 
   for at in reverse plan.start..progress.outputs.size {
     if progress.history.get(at) is some(:skipped) { continue }
-    in_background(() => workspace.undo(at))
+    workspace.undo(at)
     step = job.steps[at]
     log.detail("undo {step.name}")
     for output in progress.outputs[at] { log.detail("  take back {describe(output)}") }

@@ -1,7 +1,12 @@
 // A job's private files. Each step runs in a folder of its own, on copies of the files that it
 // declares, and what it writes stays there. So undoing a step is just removing its folder.
+//
+// A process can outlive its step, if the helper that tracks it is killed. So no folder's path is
+// ever used again, by a later try or a later run.
+import clock { random_id }
 import file_details
 import io
+import ./background { in_background }
 import ./history { Outcome, current_version }
 import ./jobs { Job, is_temporary }
 
@@ -11,7 +16,17 @@ pub const work_folder = ".restart/work"
 const owner_only = 0o700  // All of a folder's rights for its owner, and none for anyone else.
 const owner_writes = 0o200
 
-pub data Workspace { data: read io.Folder, job: read Job }
+// `id` tells it from the job's workspaces in other runs. `undone` counts each step's undone tries.
+pub type Workspace {
+  pub readonly data: read io.Folder,
+  pub readonly job: read Job,
+  id: Int,
+  undone: Map<Size, Int> = Map(),
+}
+
+pub fn Workspace.new(data: io.Folder, job: Job) -> Workspace {
+  Workspace { data, job, id: random_id(Int.max_value()) }
+}
 
 pub type Permissions = Int where 0 <= it <= 0o777
 
@@ -29,9 +44,11 @@ pub type Effect =
   | overwritten  // It was to be extended, but it no longer begins with its old records.
   | removed  // It's no longer an ordinary file.
 
-fn Workspace.job_folder(self) -> Text { "{work_folder}/{@job.name}" }
+fn Workspace.job_folder(self) -> Text { "{work_folder}/{@job.name}.{@id.hex(16)}" }
 
-pub fn Workspace.step_folder(self, step: Size) -> Text { "{@job_folder()}/{step}" }
+pub fn Workspace.step_folder(self, step: Size) -> Text {
+  "{@job_folder()}/{step}.{@undone.get(step) else 0}"
+}
 
 // The path of a step's own copy of a file.
 pub fn Workspace.copy_of(self, step: Size, file: Text) -> Text { "{@step_folder(step)}/{file}" }
@@ -267,13 +284,24 @@ pub fn Workspace.lose_temporary_files(self, history: [Outcome]) -> List<Text> {
   lost
 }
 
-pub fn Workspace.undo(self, step: Size) { discard(@data, @step_folder(step)) }
+// The step's next try gets another folder.
+pub fn Workspace.undo(edit self, step: Size) {
+  folder = @step_folder(step)
+  @undone.increment(step)
+  in_background(() => abandon(@data, folder))
+}
 
 pub fn Workspace.clear(self) { discard(@data, @job_folder()) }
 
+// Removes work that nothing will use again. If a leftover process keeps making files there, the
+// rest is left for a later run to remove.
+pub fn abandon(data: io.Folder, path: Str) {
+  discard(data, path) catch io.Error { reason: :not_empty, .. } {}
+}
+
 // Removes whatever a command has left at this path, even if it has locked folders there, as
 // unpacking an archive can.
-pub fn discard(data: io.Folder, path: Str) {
+fn discard(data: io.Folder, path: Str) {
   data.remove_tree(path, durable: false) catch io.Error { reason: :denied, .. } {
     if unlock(data, path) { _ = data.walk(path, below => unlock(data, "{path}/{below}")) }
     data.remove_tree(path, durable: false)

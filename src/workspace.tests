@@ -8,7 +8,7 @@ fn with_workspace(steps: Str, work: fn(Workspace)) {
   data = io.Folder.open_or_create("data")
   data.save("F", "old\n")
   job = deck.parse("job J\n{steps}")[0]
-  work(Workspace { data, job })
+  work(Workspace(data, job))
 }
 
 test "a step gets the files that it declares, and no others" {
@@ -120,8 +120,9 @@ test "one changed byte is found anywhere in a large extended file" {
   })
 }
 
-test "a step that's undone starts again from the same records" {
-  with_workspace("step A\nextends F\nstep B\nextends F", workspace => {
+test "a step that's undone starts again from the same records, in another folder" {
+  with_workspace("step A\nextends F\nstep B\nextends F", first => {
+    var workspace = copy first
     data = workspace.data
     workspace.prepare([])
     data.save("{workspace.step_folder(0)}/F", "old\na\n")
@@ -131,6 +132,6 @@ test "a step that's undone starts again from the same records" {
     workspace.undo(1)
     workspace.prepare([:ran(0)])
     expect data.read_text("{workspace.step_folder(1)}/F") == "old\na\n"
-    expect data.read_text("F") == "old\n"
+    expect data.read_text("F") == "old\n" and not data.exists(first.step_folder(1))
   })
 }
