@@ -203,6 +203,45 @@ test "a step that reads and creates a file may rewrite it again, but not add to 
   })
 }
 
+// Asks for a rerun of each of these jobs in turn, whatever comes of it, and returns LEDGER.
+fn ledger_after_rerunning(text: Str, jobs: [Str]) -> Text? {
+  write_file("data/CARDS", "wrong\n")
+  write_file("deck", text)
+  for job in jobs { _ = run_command("deck data --rerun {job}") }
+  read_file("data/LEDGER")
+}
+
+test "rerunning a master update doesn't post its cards twice" with scenarios {
+  merge = "job MERGE\nstep S\nreads LEDGER CARDS\ncreates NEW\nrun copy LEDGER NEW; copy CARDS NEW"
+  back = "step T\nreads NEW\ncreates LEDGER\nrun copy NEW LEDGER"
+  in_place = "reads LEDGER CARDS\ncreates LEDGER\nrun copy CARDS X; copy LEDGER X; clear LEDGER"
+  (text, jobs, ledger) = each<(Text, List<Str>, Text)>(
+    ("{merge}\n{back}".replace("NEW", "TEMP.NEW"), ["MERGE"], "old\nwrong\n"),
+    ("{merge}\njob BACK\n{back}", ["MERGE", "BACK"], "old\nwrong\n"),
+    ("job MERGE\nstep S\n{in_place}; copy X LEDGER", ["MERGE"], "wrong\nold\n"),
+  )
+
+  after_finishing(text, () => { expect ledger_after_rerunning(text, jobs) == ledger })
+}
+
+test "a rerun's records don't follow the first ones into another file" with scenarios {
+  roll = "job ROLL\nstep MOVE\nreads DAILY\nextends LEDGER\ndeletes DAILY\nrun copy DAILY LEDGER"
+  text = "{post.replace("LEDGER", "DAILY")}\n{roll}"
+  after_finishing(text, () => {
+    _ = ledger_after_rerunning(text, ["POST"])
+    write_file("data/CARDS", "next\n")
+    _ = run_deck(text, 0, "--night 2")
+    expect read_file("data/LEDGER") == "old\nwrong\nnext\n"
+  })
+}
+
+test "a rerun doesn't wipe out a later job's records" with scenarios {
+  text = "job OPEN\nstep S\ncreates LEDGER\nrun add LEDGER head\n{post}"
+  after_finishing(text, () => {
+    expect ledger_after_rerunning(text, ["OPEN"]) == "head\nwrong\n"
+  })
+}
+
 // Its first finish finds LATE empty, so its rerun may add to LEDGER.
 const late_post = """
   job POST
