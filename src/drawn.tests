@@ -54,6 +54,25 @@ fn draw_job(edit rng: random.Rng, name: Str) -> DrawnJob {
   job
 }
 
+// Three short jobs whose steps never fail, and use the files in any way. A step reads each file
+// that it deletes.
+pub fn short_night(seed: u64) -> DrawnNight {
+  var rng = random.new(seed), jobs = List<DrawnJob>()
+  uses: List<Use> = [:reads, :reads, :creates, :creates, :creates, :extends, :reads_and_deletes]
+  for number in 0..3 {
+    files = (permanent_files + ["TEMP.X"]).filter(_ => rng.below(3) > 0)
+    var job = DrawnJob { name: "J{number}", restarts: 0, steps: [] }
+    for _ in 0..1 + rng.below(3) {
+      step = draw_step(edit rng, job, files.map(file => (copy file, copy uses)))
+      job.steps.push(DrawnStep { ..step, codes: [4 * rng.below(2)], minutes: 0 })
+    }
+
+    jobs.push(job)
+  }
+
+  DrawnNight { jobs, initiators: 3 }
+}
+
 type Use = reads | creates | extends | deletes | reads_and_deletes
 
 fn draw_step(edit rng: random.Rng, job: DrawnJob, habits: [(Text, List<Use>)]) -> DrawnStep {

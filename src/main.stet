@@ -9,7 +9,8 @@ import ./board { Initiators }
 import ./by_hand
 import ./data_folder { Night }
 import ./deck
-import ./night { Shift }
+import ./night { Shift, is_known_unfinished }
+import ./rerun
 
 const stop_signals: List<unix.SignalKind> = [:int, :term, :hup]
 const time_to_stop = 30s  // how long the jobs get to clean up after one of those
@@ -57,6 +58,18 @@ fn run(options: Options) -> u8 {
     every name: Text {
       shift.reruns.has(name) == options.rerun.has(name)
         and not (shift.reruns.has(name) and shift.requests.has(name))
+    }
+  }
+
+  // A rerun never builds on its job's earlier output, or touches what a later finished job wrote.
+  claim before night.run(shift, jobs) {
+    every at, job in jobs {
+      if shift.reruns.has(job.name) and not is_known_unfinished(shift.night, job) {
+        not rerun.can_get_its_own_output(job) and every later in at + 1..jobs.size {
+          is_known_unfinished(shift.night, jobs[later])
+            or not rerun.can_reach_the_output_of(job, jobs[later])
+        }
+      }
     }
   }
 

@@ -60,7 +60,7 @@ pub fn run(shift: Shift, jobs: [Job]) -> Report {
   Report { log: final_log(shift.night, jobs, reports), all_finished, trouble }
 }
 
-spec fn is_known_unfinished(night: Night, job: Job) -> Bool {
+pub spec fn is_known_unfinished(night: Night, job: Job) -> Bool {
   data_folder.has_finished(night: night, job: job) returned false
 }
 

@@ -291,3 +291,30 @@ test "the drawn reruns have every kind of event" {
     })
   }
 }
+
+// This knows no rule for reruns. The same commands on the same inputs have nothing to correct, so
+// any difference is a record that has been doubled or lost.
+test "with no input corrected, reruns leave the files as the night left them" (seed: u64)
+    with scenarios {
+  set_time_limit(120s)
+  night = drawn.short_night(seed)
+  with_night(night, () => {
+    write_file("data/REPORT", "blank\n")
+    _ = run_command("deck data")
+    files = saved_files()
+    for job in night.jobs {
+      _ = run_command("deck data --rerun {job.name}")
+      expect saved_files() == files
+    }
+
+    for second in 0..night.jobs.size {
+      for first in 0..second {
+        log = run_command("deck data --rerun J{first} --rerun J{second}").stdout
+
+        // Then the first may have made a file again that the second was to delete.
+        if log.contains("its earlier finish still stands") { return }
+        expect saved_files() == files
+      }
+    }
+  })
+}
