@@ -1,14 +1,10 @@
 # Notes
 
 ## Open questions about the spec
-**What should `--rerun` do with a job that adds to a file?** The ticket runs it again on the files as
-they are. That would leave its records there twice, which SPEC.md and rule 3 forbid. So rule 3 is
-kept: such a rerun runs, but is given up and saves nothing. The other way would be to take the
-earlier records out, but later jobs may have moved them or built on them.
-
-The program can't always tell whether those records are still there, and then it keeps the rule. So
-a rerun is also given up if they were taken out by hand and other records were left, if the file was
-made afresh in an earlier run, or if it's restored from a backup that the deck makes.
+**Should a job that's added ahead of a finished one count against its rerun?** Say that B makes
+MASTER from COPY and CARDS, and has finished. A new job before it copies MASTER to COPY. Then
+`--rerun B` posts its cards twice, though neither reason for a refusal holds. That's allowed, since
+a job that's added ahead is also how an input gets corrected. README.md lists it as a limit.
 
 ## Rules that must always hold
 1. A restart never begins at a step whose temporary inputs are gone, nor at one that leads to such
@@ -17,7 +13,7 @@ made afresh in an earlier run, or if it's restored from a backup that the deck m
    1,000 mixes of the codes still to come, and the log says so. In one run, a job is restarted no
    more often than its limit.
 3. Repeating a step never leaves its appended records in a file twice, even if the command is
-   killed and run again, or its job is rerun.
+   killed and run again, or its job is rerun, within the limits that README.md gives for reruns.
 4. A job that changes a file never runs alongside another job using that file.
 5. A job's changes to permanent files are kept in full or not at all.
 6. The final log explains every wait, skip and restart choice.
@@ -31,6 +27,8 @@ made afresh in an earlier run, or if it's restored from a backup that the deck m
 13. A rerun is saved in full or not at all, and the job still counts as finished afterwards, even
     through a kill.
 14. A command left over from an earlier try or run never changes a later one's files.
+15. By what the deck declares, a rerun never builds on its job's earlier output, or replaces what a
+    later finished job wrote.
 
 ## Other rules that a user would notice
 - A step runs a real shell command on real files. Every result code but 0 is a failure, unless the
@@ -77,9 +75,9 @@ made afresh in an earlier run, or if it's restored from a backup that the deck m
   unless it's to restart at its first step.
 - A mistake in `--restart` or `--rerun` is found before the data folder is opened, whether or not
   its job has finished.
-- A rerun that creates or deletes a file replaces all of it, even what other jobs have added since.
-- A job that an earlier version recorded as finished is taken to have added to every file that it
-  extends, or both reads and creates.
+- In judging a rerun, two `skip if` lines are the same just if they have the same step, comparison
+  and number. So `> 0` isn't `>= 1`.
+- If several later jobs have changed a rerun's files, the refusal names the first in the deck.
 - A rerun that's held or stopped is unfinished in that run, like one that's given up.
 - A job that follows a held job is held by the same rule as if that one had been given up.
 - A job that was given up, stopped or killed begins at its first step in the next run, unless

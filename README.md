@@ -28,6 +28,7 @@ what a killed run was saving, and counts that job as finished.
 - A job has finished on a later night in that data folder.
 - The deck has a job whose name has finished on that night with other statements. Comments, blank
   lines, indentation and the job's place in the deck don't count.
+- `--rerun` names a job that [isn't safe to run again](#rerunning-a-finished-job).
 
 It exits with 0 if every job has finished, 1 if some haven't, 2 if it was refused or couldn't
 start, and 3 if it couldn't save a job's changes or print the log.
@@ -103,23 +104,30 @@ a finished job that has been edited, named or not.
 A rerun that doesn't finish counts as unfinished in that run, and holds later jobs. It saves nothing
 and keeps no work. Its earlier finish still stands, so a later run without the option skips it.
 
-**A rerun doesn't add its records twice.** If one of its steps has added to a file that may still
-have what the job added earlier that night, it's given up once its steps have run.
+**A rerun that could double or lose records refuses the run.** That's so if `--rerun` names a job
+that has finished on this night, and either of these holds:
+1. **It builds on its own output.** It creates or extends a permanent file, and one of its steps
+   takes that file in: reads it, extends it, or has a command and deletes it. That step doesn't
+   count if an earlier step creates or deletes the file, and has no `skip if` that this step lacks.
+2. **A later job has changed its files.** A job after it in the deck has finished on this night, and
+   creates, extends or deletes a permanent file that it uses. That doesn't count if the later job
+   only deletes the file (reading it or not), and is named by `--rerun` too.
 
-    0:00:00.0  the job is given up: ADD adds to LEDGER, which may still have the records from its earlier finish
-                 none of its changes are saved, so that no record is added twice
+The error gives the first such job in the deck, and the first of those reasons.
 
-A rerun may add to a file in any of these cases:
-- The file is missing or empty.
-- It has been made afresh in this run, by an earlier step or an earlier job. So to redo a ledger,
-  rerun the job that creates it along with each one that extends it.
-- The job's earlier finishes on this night put no added records in it.
+    restart: --rerun: POST can't be rerun, since it would build on its own output in DAILY
+    restart: --rerun: OPEN can't be rerun, since the later job ENTER has changed LEDGER
 
-That goes by what the deck declares, and not by the records' bytes. Whatever a step reads is taken
-to end up in each file that it writes, so a file that's made from a copy of itself isn't afresh. A
-step that reads and creates a file has added to it if it leaves the old bytes with more after them.
-Records that a command merges in some other way aren't noticed, and nor is a copy that's made by
-hand or by a job that's no longer in the deck.
+A file can't show what a command did with its records, so that goes by what the deck declares, even
+if a file is empty or nothing was added. So some harmless reruns are refused, such as OPEN together
+with ENTER. And these can still double or lose records:
+- A copy that's made by hand, or by a command outside its folder. A hand edit to a file that the
+  rerun creates is replaced, too.
+- A job that has been moved, renamed or taken out of the deck since it finished, or one that's added
+  ahead of the rerun job and uses its output.
+- A file that the job deleted the first time. Put it back first, since a command whose step doesn't
+  also read it goes on without it.
+- A later job that was to delete a file again, but whose rerun doesn't finish. The file then stays.
 
 ## The deck
 Each line is one statement. Indentation is free, and a line that begins with `#` is a comment. Names
@@ -208,12 +216,15 @@ restart is killed before each file operation, and meets power cuts and disk fail
 **Reruns.** Proved:
 - The jobs that may be rerun are just those that `--rerun` names, and `--restart` names none of them.
 - A rerun begins at its first step and keeps no work.
-- Every rerun is checked for repeated additions, and is only saved if none is found.
+- Given which jobs were found to have finished, no step of a rerun is ever given a permanent file that
+  its job writes, unless an earlier step of that rerun has made it afresh. Nor does a rerun use a
+  permanent file that a later finished job writes.
+- If a reason is found to refuse a rerun, no job starts, and the run exits with 2.
 
-**It isn't proved that a rerun never leaves a record twice, and today it can.** The check is only
-tested, on drawn nights against a model, and only covers the files that the rerun itself adds to. So
-if another job has moved the first records on to a master file, the rerun's may follow them there in
-that run or a later one. [REVIEWS.md](REVIEWS.md) has that bug, and the check's other gaps.
+It's only tested that the refusals are just those of [the two rules](#rerunning-a-finished-job),
+including a later job's deletions, and that the error names the right job and file. Drawn nights are
+compared with a model of those rules. They're also rerun with nothing corrected, which has to leave
+their files as they were.
 
 It's only tested, too, that a named job isn't skipped, that a rerun is saved in full or not at all,
 and that its job still counts as finished. A fixed rerun is killed before each file operation, and

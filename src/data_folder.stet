@@ -4,8 +4,7 @@
 // folder `remove` that names the files to delete. Renaming the draft into `ready` is the moment
 // that the job counts as finished. Its changes are then applied, by this run or the next, and the
 // emptied draft moves to `finished`, where it keeps the job from being run twice in one night.
-// It also has a file `fingerprint`, which tells the job from another of the same name. If the job
-// added nothing to some files that it may extend, a file `unextended` names them.
+// It also has a file `fingerprint`, which tells the job from another of the same name.
 //
 // A rerun's draft gets a name of its own, so nothing ever touches the record of an earlier finish.
 import codec
@@ -70,19 +69,6 @@ fn count_finishes(data: io.Folder, night: Night, job: Job) -> Size {
   count
 }
 
-// The files that the job may extend, but to which none of its finishes on this night added
-// anything. Earlier versions of this program named none.
-pub fn never_extended(data: io.Folder, night: Night, job: Job) -> Set<Text> {
-  var files = Set.of(job.files())
-  for finish in 0..count_finishes(data, night, job) {
-    path = "{finished_folder}/{finish_name(night, job, finish)}/unextended"
-    names = data.read_text(path) catch io.Error { reason: :missing, .. } { "" }
-    files.retain_all(Set.of(names.lines().map(name => Text(name))))
-  }
-
-  files
-}
-
 // Other programs may have left names of their own among the drafts'.
 fn night_of(name: Str) -> Int? { name.cut('.').0.to_int() }
 
@@ -132,7 +118,7 @@ pub fn refusal(data: io.Folder, night: Night, jobs: [Job]) -> Text? {
 }
 
 // Gathers the changes of a job whose steps are all done. This changes no permanent file.
-pub fn draft(workspace: Workspace, history: [Outcome], unextended: [Text]) {
+pub fn draft(workspace: Workspace, history: [Outcome]) {
   require history.size <= workspace.job.steps.size
   claim before draft_file(_, given, file) { given == history and not is_temporary(file) }
 
@@ -153,9 +139,6 @@ pub fn draft(workspace: Workspace, history: [Outcome], unextended: [Text]) {
   data.make_folders("{folder}/put", durable: false)
   data.make_folders("{folder}/remove", durable: false)
   data.save("{folder}/fingerprint", fingerprint(workspace.job), durable: false)
-  if not unextended.is_empty() {
-    data.save("{folder}/unextended", unextended.join("\n"), durable: false)
-  }
 
   files = workspace.job.files().filter(file => not is_temporary(file))
   prove every step in workspace.job.steps, file: Text {

@@ -18,7 +18,7 @@ fn finish_job(data: io.Folder) {
   workspace = Workspace(data, job)
   workspace.prepare([])
   data.save("{workspace.step_folder(0)}/LEDGER", "old\nnew\n", durable: false)
-  draft(workspace, [:ran(0)], [])
+  draft(workspace, [:ran(0)])
   commit(workspace, 1)
 }
 

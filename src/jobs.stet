@@ -54,7 +54,7 @@ pub fn is_temporary(file: Str) -> Bool { file.starts_with("TEMP.") }
 // Every file that the job's steps declare, once each.
 pub fn Job.files(self) -> List<Text> {
   claim every step in @steps, file: Text {
-    if step.changes(file) { result.has(file) }
+    if step.uses(file) { result.has(file) }
   }
 
   Set.of(@steps.flat_map(step => step.files())).keys()

@@ -52,6 +52,7 @@ fn run(options: Options) -> u8 {
   }
 
   claim if data_folder.refusal returned some(_) { succeeds and result == 2 }
+  claim if rerun.refusal returned some(_) { succeeds and result == 2 and night.run never called }
 
   // The jobs to rerun are just those that the operator named, and none is also to be restarted.
   claim before night.run(shift, _) {
@@ -93,6 +94,11 @@ fn run(options: Options) -> u8 {
   data_folder.recover(data)
   if data_folder.refusal(data, options.night, jobs) is some(reason) {
     return report_error(exit_not_started, reason)
+  }
+
+  finished = night.find_finished(data, options.night, jobs)
+  if rerun.refusal(jobs, finished, reruns) is some(refusal) {
+    return report_error(exit_not_started, "--rerun: {refusal.explain(jobs)}")
   }
 
   shift = Shift {

@@ -2,7 +2,6 @@
 import cores
 import io
 import tasks
-import ./additions { Flow, Repeat, Tracer, flows_of }
 import ./background { in_background }
 import ./board { Board, Initiators }
 import ./by_hand { Requests }
@@ -17,7 +16,6 @@ import ./watch { ChangedOutside, Watch }
 import ./workspace { Workspace }
 
 shared port Schedule = Board { try_start, end, has_ended, has_free_initiator }
-shared port Records = Tracer { note_saved, find_repeat }
 
 const job_ended = tasks.Notify.new()
 
@@ -64,6 +62,16 @@ pub spec fn is_known_unfinished(night: Night, job: Job) -> Bool {
   data_folder.has_finished(night: night, job: job) returned false
 }
 
+// Says of each job whether it has finished on this night.
+pub fn find_finished(data: io.Folder, night: Night, jobs: [Job]) -> List<Bool> {
+  claim if succeeds {
+    result.size == jobs.size
+      and every at, job in jobs { result[at] or is_known_unfinished(night, job) }
+  }
+
+  jobs.map(job => data_folder.has_finished(data, night, job))
+}
+
 // A job that fails here cancels the others, and never lets go of its files.
 fn run_jobs(shift: Shift, jobs: [Job], edit reports: [JobReport]) {
   require reports.size == jobs.size
@@ -79,7 +87,7 @@ fn run_jobs(shift: Shift, jobs: [Job], edit reports: [JobReport]) {
     }
   }
 
-  with Schedule = Board(jobs, shift.initiators), Records = Tracer(jobs) {
+  with Schedule = Board(jobs, shift.initiators) {
     for at, job in jobs {
       invariant every done in 0..at {
         reports[done].ending is :earlier
@@ -174,7 +182,7 @@ fn explain_clash(other: Job, clash: Clash) -> Text {
 
 fn run_job(shift: Shift, job: Job, is_rerun: Bool, edit log: JobLog) -> Ending {
   // The job is saved at most once, from a whole draft of the history that its steps ended with.
-  claim before data_folder.draft(_, history, _) {
+  claim before data_folder.draft(_, history) {
     any runner.run_steps returned work { work.history == history }
   }
 
@@ -188,9 +196,7 @@ fn run_job(shift: Shift, job: Job, is_rerun: Bool, edit log: JobLog) -> Ending {
   // Its files are watched from before its first step, and pass a last look once the draft is done.
   claim before Watch.begin(_) { runner.run_steps never called }
   claim before data_folder.commit(_, _) {
-    after data_folder.draft(_, history, _) returned _ {
-      Watch.check_all(history: history) returned _
-    }
+    after data_folder.draft(_, history) returned _ { Watch.check_all(history: history) returned _ }
   }
 
   // A wrong choice of restart step runs no step, and a right one goes on from what was restored.
@@ -206,16 +212,13 @@ fn run_job(shift: Shift, job: Job, is_rerun: Bool, edit log: JobLog) -> Ending {
     }
   }
 
-  // A rerun keeps no work, and is only saved if no step was found to repeat its additions.
+  // A rerun keeps no work.
   claim if is_rerun { resume.set_aside never called }
-  claim before data_folder.commit(_, _) {
-    if is_rerun { check_additions returned _ }
-  }
 
   var workspace = Workspace(shift.data, job)
   log.note("the job starts")
   var aftermath = "its permanent files are as they were before it started"
-  var to_keep: Work? = none, flows = List<Flow>()
+  var to_keep: Work? = none
   problem: Text? = {
     watch = in_background(() => Watch.begin(workspace))
     kept = if shift.requests.get(job.name) is some(request) and not job.steps.is_empty() {
@@ -225,10 +228,7 @@ fn run_job(shift: Shift, job: Job, is_rerun: Bool, edit log: JobLog) -> Ending {
     }
 
     done = runner.run_steps(edit workspace, kept, shift.data_path, edit log)
-    flows = flows_of(job, done.history, done.outputs)
-    if is_rerun { check_additions(workspace, shift.night, flows) }
-    unextended = additions.unextended(job, flows)
-    in_background(() => data_folder.draft(workspace, done.history, unextended))
+    in_background(() => data_folder.draft(workspace, done.history))
     in_background(() => watch.check_all(workspace, done.history))
     none
   } catch e {
@@ -240,10 +240,6 @@ fn run_job(shift: Shift, job: Job, is_rerun: Bool, edit log: JobLog) -> Ending {
       ChangedOutside(outside) => {
         aftermath = "none of its changes are saved"
         "{outside.changes.join(" and ")} from outside since the job started"
-      }
-      Repeat(repeat) => {
-        aftermath = "none of its changes are saved, so that no record is added twice"
-        "{repeat.step} adds to {repeat.file}, which may still have the records from its earlier finish"
       }
       io.Error(error) => "{error}"
       Stopped(_) | cores.Interrupted(_) => "the run was stopped"
@@ -258,7 +254,6 @@ fn run_job(shift: Shift, job: Job, is_rerun: Bool, edit log: JobLog) -> Ending {
     :given_up
   } else {
     save_changes(workspace, shift.night, is_rerun, edit log)
-    Records.note_saved(flows)
     :finished
   }
 
@@ -272,15 +267,6 @@ fn run_job(shift: Shift, job: Job, is_rerun: Bool, edit log: JobLog) -> Ending {
   }
 
   ending
-}
-
-// Fails if saving these steps of a rerun could leave the job's records in a file twice.
-fn check_additions(workspace: Workspace, night: Night, flows: [Flow]) {
-  claim if succeeds { Records.find_repeat returned none }
-
-  job = workspace.job
-  never_extended = in_background(() => data_folder.never_extended(workspace.data, night, job))
-  if Records.find_repeat(job, flows, never_extended) is some(repeat) { fail repeat }
 }
 
 fn save_changes(workspace: Workspace, night: Night, is_rerun: Bool, edit log: JobLog) {

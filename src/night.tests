@@ -4,7 +4,7 @@ import random
 import sim
 import unix
 import server/scenarios {
-  power_loss, read_file, remove_file, run_command, start_command, wait, write_file,
+  CommandResult, power_loss, read_file, remove_file, run_command, start_command, wait, write_file,
 }
 import ./drawn { DrawnNight }
 import ./fake_shell { Logbook }
@@ -161,17 +161,18 @@ test "the drawn nights have every kind of event" {
 }
 
 // What happens before a run and in it, by the model. `edits` has the files that are changed by
-// hand.
+// hand. The operator first tries the choices in `refused`, each of which gets one of its messages.
 data Round {
   night: DrawnNight,
   edits: List<(Text, List<Text>?)>,
+  refused: List<(List<Choice>, List<Text>)>,
   choices: List<Choice>,
   expected: List<Expected>,
   files: Files,
 }
 
-fn draw_rounds(seed: u64, has_reruns: Bool = false) -> List<Round> {
-  var night = drawn.night(seed), world = World(first_files()), rng = random.new(~seed)
+fn draw_rounds(take first: DrawnNight, seed: u64, has_reruns: Bool = false) -> List<Round> {
+  var night = first, world = World(first_files()), rng = random.new(~seed)
   var rounds = List<Round>()
   for number in 0..4 {
     var edits = List<(Text, List<Text>?)>()
@@ -191,11 +192,28 @@ fn draw_rounds(seed: u64, has_reruns: Bool = false) -> List<Round> {
       if has_reruns and rng.below(3) > 0 { choice = :rerun }
     }
 
+    var refused = List<(List<Choice>, List<Text>)>()
+    while world.refusal(night, choices) is some(refusal) {
+      refused.push((choices, refusal.messages))
+      choices[refusal.job] = :unnamed
+    }
+
     expected = world.run_night(night, choices)
-    rounds.push(Round { night, edits, choices, expected, files: world.files })
+    rounds.push(Round { night, edits, refused, choices, expected, files: world.files })
   }
 
   rounds
+}
+
+fn run_with(night: DrawnNight, choices: [Choice]) -> CommandResult {
+  var options = "--initiators {night.initiators}"
+  for at, choice in choices {
+    if choice is :latest { options.add(" --restart J{at}") }
+    if choice is :at(step) { options.add(" --restart J{at}:S{step}") }
+    if choice is :rerun { options.add(" --rerun J{at}") }
+  }
+
+  run_command("deck data {options}")
 }
 
 fn run_round(round: Round) {
@@ -207,16 +225,15 @@ fn run_round(round: Round) {
     }
   }
 
-  var options = "--initiators {round.night.initiators}"
-  for at, choice in round.choices {
-    if choice is :latest { options.add(" --restart J{at}") }
-    if choice is :at(step) { options.add(" --restart J{at}:S{step}") }
-    if choice is :rerun { options.add(" --rerun J{at}") }
-  }
-
   write_file("deck", round.night.deck_text())
   signed_before = Logbook.all().size
-  result = run_command("deck data {options}")
+  for (choices, messages) in round.refused {
+    refusal = run_with(round.night, choices)
+    expect refusal.exit_code == 2 and refusal.stdout == ""
+    expect messages.any(message => refusal.stderr == "restart: {message}\n")
+  }
+
+  result = run_with(round.night, round.choices)
   signed = Logbook.all()[signed_before..]
   sections = result.stdout.split_text("\n\n").list()
   for at, expected in round.expected {
@@ -240,7 +257,7 @@ fn run_round(round: Round) {
 test "mends, hand edits and restarts by hand, in any mix, match the model" (seed: u64)
     with scenarios {
   set_time_limit(120s)
-  rounds = draw_rounds(seed)
+  rounds = draw_rounds(drawn.night(seed), seed)
   with_night(rounds[0].night, () => {
     for round in rounds { run_round(round) }
   })
@@ -249,7 +266,7 @@ test "mends, hand edits and restarts by hand, in any mix, match the model" (seed
 test "the drawn restarts by hand have every kind of event" {
   var results = List<Expected>()
   for seed in 0..100 {
-    results.append(draw_rounds(u64(seed)).flat_map(round => round.expected))
+    results.append(draw_rounds(drawn.night(u64(seed)), u64(seed)).flat_map(round => round.expected))
   }
 
   for label in ["finished", "given up", "rejected"] {
@@ -264,27 +281,33 @@ test "the drawn restarts by hand have every kind of event" {
 
 test "reruns among those, in any mix, match the model" (seed: u64) with scenarios {
   set_time_limit(120s)
-  rounds = draw_rounds(seed, has_reruns: true)
+  rounds = draw_rounds(each(drawn.night(seed), drawn.short_night(seed)), seed, has_reruns: true)
   with_night(rounds[0].night, () => {
     for round in rounds { run_round(round) }
   })
 }
 
-// The model itself checks that no saved rerun adds to its own earlier records. A drawn step's
+// The model itself checks that no saved rerun doubles or loses records. A drawn step's
 // codes don't depend on its files, so rerun_option.tests has the rerun that uses up its restarts.
 test "the drawn reruns have every kind of event" {
   set_time_limit(120s)
-  var reruns = List<Expected>()
+  var reruns = List<Expected>(), refusals = List<Text>()
   for seed in 0..1000 {
-    results = draw_rounds(u64(seed), has_reruns: true).flat_map(round => round.expected)
+    nights = [drawn.night(u64(seed)), drawn.short_night(u64(seed))]
+    rounds = nights.flat_map(night => draw_rounds(night, u64(seed), has_reruns: true))
+    refusals.append(rounds.flat_map(round => round.refused.flat_map(refused => copy refused.1)))
+    results = rounds.flat_map(round => round.expected)
     reruns.append(results.filter(result => result.remarks.any(remark => remark.contains("rerun"))))
+  }
+
+  for reason in ["its own output", "the later job"] {
+    expect refusals.any(message => message.contains(reason))
   }
 
   for (label, event) in [
     ("finished", "RESTART 1 of"),
     ("finished", "records to LEDGER"),
     ("given up", "doesn't exist"),
-    ("given up", "no record is added twice"),
   ] {
     expect reruns.any(rerun => {
       rerun.label == label and rerun.last_lines.any(line => line.contains(event))

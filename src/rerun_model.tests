@@ -1,81 +1,70 @@
-// A slow, plain model of which jobs' added records are in which files.
-import ./drawn { DrawnJob, DrawnNight }
+// A slow, plain model of which reruns are refused, and a look at the harm that the others could do.
+import ./drawn { DrawnJob, DrawnNight, DrawnStep }
 import ./log_model { Files, Run }
 
-// Each pair is a file, and a job whose added records are in it.
-pub type Marks = List<(Text, Text)>
+// The job at this position is refused, with any one of these messages.
+pub data Refusal { job: Int, messages: List<Text> }
 
-// A job that has run to its end, on the files in `before`.
-pub data Finish { job: DrawnJob, runs: List<Run>, before: Files }
-
-// Moves the marks as the steps moved the records, and marks what they added with `label`. Returns
-// the first step that added to a file with a mark of its own job, and that file.
-pub fn follow(finish: Finish, label: Text, edit marks: Marks) -> (Text, Text)? {
-  var repeat: (Text, Text)? = none
-  for at, step in finish.job.steps {
-    if finish.runs[at].code is none { continue }
-    given = log_model.files_after(finish.job, finish.runs[..at], finish.before)
-    copied = marks.filter(((file, _)) => step.reads.has(file)).map(((_, job)) => copy job)
-    marks.retain(((file, _)) => {
-      not (step.creates + step.deletes).has(file)
-        and (given.has(file) or not step.extends.has(file))
-    })
-
-    for file in step.extends {
-      if repeat is none and marks.has((file, finish.job.name)) { repeat = (step.name, file) }
-      marks.push((file, label))
+pub fn refusal(night: DrawnNight, finished: [Text], named: [Text]) -> Refusal? {
+  for at, job in night.jobs {
+    if not (named.has(job.name) and finished.has(job.name)) { continue }
+    var reasons = drawn.permanent_files
+      .filter(file => builds_on(job, file))
+      .map(file => "it would build on its own output in {file}")
+    for later in night.jobs[at + 1..] {
+      if not reasons.is_empty() or not finished.has(later.name) { continue }
+      reasons = drawn.permanent_files
+        .filter(file => uses(job, file) and changes(later, named.has(later.name), file))
+        .map(file => "the later job {later.name} has changed {file}")
     }
 
-    for file in step.writes() {
-      for job in copied { _ = marks.push_unique((file, job)) }
-    }
+    messages = reasons.map(reason => "--rerun: {job.name} can't be rerun, since {reason}")
+    if not messages.is_empty() { return Refusal { job: at, messages } }
   }
 
-  marks.retain(((file, _)) => drawn.permanent_files.has(file))
-  repeat
+  none
 }
 
-// Where the program has to suspect the job's additions to be as a run begins, going by the deck.
-// `finishes` has all of the night's.
-pub fn suspects(night: DrawnNight, job: DrawnJob, finishes: [Finish]) -> Marks {
-  var files = List<Text>()
-  for at, step in job.steps {
-    is_copying = step.reads.any(file => files.has(file))
-    if step.skips.is_empty() {
-      files.retain(file => not (step.creates + step.deletes).has(file))
-    }
+fn writes(job: DrawnJob, file: Text) -> Bool { job.steps.any(step => step.writes().has(file)) }
 
-    for file in step.writes() {
-      is_extended = step.extends.has(file)
-        and (not drawn.permanent_files.has(file) or has_extended(finishes, job, file))
-      if is_copying or is_extended { files.push(file) }
-    }
-  }
-
-  var places = files.map(file => place(job, file))
-  for _ in night.jobs.flat_map(other => copy other.steps) {
-    for other in night.jobs {
-      for step in other.steps {
-        if not step.reads.any(file => places.has(place(other, file))) { continue }
-        for file in step.writes() { _ = places.push_unique(place(other, file)) }
-      }
-    }
-  }
-
-  drawn.permanent_files.filter(file => places.has(file)).map(file => (copy file, copy job.name))
+fn uses(job: DrawnJob, file: Text) -> Bool {
+  job.steps.any(step => (step.reads + step.writes() + step.deletes).has(file))
 }
 
-fn place(job: DrawnJob, file: Text) -> Text {
-  if drawn.permanent_files.has(file) { file } else { "{job.name}/{file}" }
+fn changes(job: DrawnJob, is_named: Bool, file: Text) -> Bool {
+  writes(job, file) or (not is_named and job.steps.any(step => step.deletes.has(file)))
 }
 
-fn has_extended(finishes: [Finish], job: DrawnJob, file: Text) -> Bool {
-  for finish in finishes {
-    if finish.job.name != job.name { continue }
-    for at, run in finish.runs {
-      if run.code is not none and job.steps[at].extends.has(file) { return true }
-    }
+// Every drawn step has a command.
+fn builds_on(job: DrawnJob, file: Text) -> Bool {
+  var clearers = List<DrawnStep>()
+  for step in job.steps {
+    counts = clearers.all(earlier => earlier.skips.any(skip => not step.skips.has(skip)))
+    if counts and (step.reads + step.extends + step.deletes).has(file) { return writes(job, file) }
+    if (step.creates + step.deletes).has(file) { clearers.push(step) }
   }
 
   false
+}
+
+// Judges a rerun by the records themselves, each of which begins with the name of the job that made
+// it. The rerun began on the files in `before`.
+pub fn does_harm(night: DrawnNight, at: Int, runs: [Run], before: Files) -> Bool {
+  job = night.jobs[at]
+  var marked = copy before
+  for _, edit records in marked {
+    for edit record in records {
+      if record.starts_with("{job.name}.") { record = "earlier" }
+    }
+  }
+
+  after = log_model.files_after(job, runs, marked)
+  drawn.permanent_files.any(file => {
+    (had, has) = (marked.get(file) else [], after.get(file) else [])
+    is_from_later = had.any(record => {
+      night.jobs[at + 1..].any(later => record.starts_with("{later.name}."))
+    })
+
+    has != had and (has.has("earlier") or is_from_later)
+  })
 }

@@ -1,4 +1,5 @@
 // These tests run the real main, and rerun its finished jobs with --rerun.
+import io
 import sim
 import server/scenarios {
   CommandResult, main_host, power_loss, read_file, run_command, start_command, wait, write_file,
@@ -86,11 +87,10 @@ test "a rerun that doesn't finish holds later jobs, keeps nothing, and still sta
   })
 }
 
-// Clearing a file only overwrites it once it has records.
+// T's command fails once LEDGER is gone.
 test "a rerun that uses up its restarts saves nothing, and isn't offered --restart" with scenarios {
-  text = "job A\nstep S\nreads CARDS\ncreates F\nrun copy CARDS F\nstep T\nextends G\nrun clear G"
+  text = "job A\nstep S\nreads CARDS\ncreates F\nrun copy CARDS F\nstep T\ndeletes LEDGER\nrun copy LEDGER X"
   after_finishing(text, () => {
-    write_file("data/G", "record\n")
     log = run_deck(text, 1, "--rerun A")
     expect log.count("T FAILS") == 3 and log.contains("has none left")
     expect not log.contains("keeps") and not log.contains("--restart")
@@ -111,6 +111,14 @@ test "a named job that hasn't finished on this night runs as it would without th
   })
 }
 
+// WITNESS shows if any job starts.
+fn expect_refusal(text: Str, options: Str, problem: Str) {
+  write_file("deck", "job WITNESS\nstep S\nrun sign WITNESS S\n{text}")
+  expect run_command("deck data {options}")
+    == CommandResult { exit_code: 2, stderr: "restart: {problem}\n" }
+  expect Logbook.all().is_empty()
+}
+
 test "a mistake in --rerun, or an edit to a finished job, refuses the run" with scenarios {
   edited = roster.replace("roster.", "class.")
   different = "a different job named ROSTER has already finished on night 1"
@@ -124,82 +132,59 @@ test "a mistake in --rerun, or an edit to a finished job, refuses the run" with 
     (edited, "PRINT", different),
   )
 
-  after_finishing(roster, () => {
-    write_file("deck", "job WITNESS\nstep S\nrun sign WITNESS S\n{text}")
-    expect run_command("deck data --rerun {options}")
-      == CommandResult { exit_code: 2, stderr: "restart: {problem}\n" }
-    expect Logbook.all().is_empty()
+  after_finishing(roster, () => { expect_refusal(text, "--rerun {options}", problem) })
+}
+
+const own_output = "--rerun: POST can't be rerun, since it would build on its own output in LEDGER"
+
+test "a job that builds on its own output isn't rerun, whatever it did and the file holds"
+    with scenarios {
+  uses = each("extends LEDGER", "reads LEDGER\ncreates LEDGER")
+  text = "job POST\nstep ADD\nreads CARDS\n{uses}\nrun {each("copy CARDS LEDGER", "say idle")}"
+  after_finishing(text, () => {
+    if each(false, true) { write_file("data/LEDGER", "") }
+    ledger = read_file("data/LEDGER")
+    expect_refusal(text, "--rerun POST", own_output)
+    expect read_file("data/LEDGER") == ledger
   })
 }
 
-test "a rerun that would leave its records in a file twice is given up" with scenarios {
-  expected = """
-    the job is given up: ADD adds to LEDGER, which may still have the records from its earlier finish
-    none of its changes are saved, so that no record is added twice
-    its earlier finish still stands, so a later run skips it unless it's rerun
+test "a job isn't rerun if a later one has changed its files, even along with that one"
+    with scenarios {
+  text = "job OPEN\nstep S\ncreates LEDGER\n{post}"
+  problem = "--rerun: OPEN can't be rerun, since the later job POST has changed LEDGER"
+  after_finishing(text, () => {
+    expect_refusal(text, each("--rerun OPEN", "--rerun POST --rerun OPEN"), problem)
 
-    """
+    // Only this night's finishes count.
+    _ = run_deck("{text}; exit 1", 1, "--night 2")
+    _ = run_deck(text, 0, "--night 2 --rerun OPEN --rerun POST")
+    expect read_file("data/LEDGER") == "right\n"
+  })
+}
 
+test "the other reasons to refuse a run come before a rerun's" with scenarios {
+  text = "{post}\njob LAST"
+  after_finishing(text, () => {
+    expect_refusal(text, "--rerun POST --rerun X", "--rerun: the deck has no job named `X`")
+    edited = "a different job named LAST has already finished on night 1"
+    expect_refusal("{text}\nstep S", "--rerun POST", edited)
+
+    _ = run_deck("job LAST", 0, "--night 2")
+    early = "a job has finished on night 2 in that data folder, so earlier nights are refused"
+    expect_refusal(text, "--rerun POST", early)
+  })
+}
+
+test "a job whose save a killed run left half done counts toward a refusal" with scenarios {
   after_finishing(post, () => {
-    log = run_deck("{post}\njob AUDIT\nstep S\nreads LEDGER", 1, "--rerun POST")
-    expect log.contains(expected) and log.contains("AUDIT: held")
-    expect read_file("data/LEDGER") == "old\nwrong\n"
-  })
-}
+    main_host().run_function(() => {
+      io.rename("data/.restart/finished/1.POST", "data/.restart/ready/1.POST") catch e {
+        panic("{e}")
+      }
+    })
 
-test "jobs may add to a file again once it's empty, or has been made afresh in that run"
-    with scenarios {
-  text =
-    "job OPEN\nstep S\ncreates LEDGER\nrun add LEDGER head\n{post}\n{post.replace("POST", "MORE")}"
-  after_finishing(text, () => {
-    _ = run_deck(text, 0, "--rerun OPEN --rerun POST --rerun MORE")
-    expect read_file("data/LEDGER") == "head\nright\nright\n"
-
-    write_file("data/LEDGER", "")
-    _ = run_deck(text, 0, "--rerun POST --rerun MORE")
-    _ = run_deck(text, 1, "--rerun POST --rerun MORE")
-    expect read_file("data/LEDGER") == "right\nright\n"
-  })
-}
-
-test "a job that has added nothing on this night may add its records once" with scenarios {
-  text = "job POST\nstep ADD\nreads LATE\nextends LEDGER\nrun copy LATE LEDGER"
-  after_finishing("job START\nstep S\ncreates LATE\n{text}", () => {
-    for (late, exit_code) in [("", 0), ("ann\n", 0), ("", 0), ("ann\n", 1)] {
-      write_file("data/LATE", late)
-      _ = run_deck(text, exit_code, "--rerun POST")
-    }
-
-    expect read_file("data/LEDGER") == "old\nann\n"
-  })
-}
-
-test "a step that reads and creates a file may rewrite it again, but not add to it again"
-    with scenarios {
-  (command, exit_code, ledger) = each(
-    ("copy CARDS LEDGER", 1, "old\nwrong\n"),
-    ("clear LEDGER; copy CARDS LEDGER; add LEDGER end", 0, "right\nend\n"),
-    ("say looked", 0, "old\n"),
-  )
-
-  text = """
-    job POST
-    step EDIT
-      reads CARDS LEDGER
-      creates LEDGER
-      run {command}
-    step COPY
-      reads LEDGER
-      creates REPORT
-      run copy LEDGER REPORT
-    step SIGN
-      extends REPORT
-      run add REPORT signed
-    """
-
-  after_finishing(text, () => {
-    _ = run_deck(text, exit_code, "--rerun POST")
-    expect read_file("data/LEDGER") == ledger and read_file("data/REPORT") == "{ledger}signed\n"
+    expect_refusal(post, "--rerun POST", own_output)
   })
 }
 
@@ -242,9 +227,12 @@ test "a rerun doesn't wipe out a later job's records" with scenarios {
   })
 }
 
-// Its first finish finds LATE empty, so its rerun may add to LEDGER.
+// Its first finish finds LATE empty.
 const late_post = """
   job POST
+  step OPEN
+    creates LEDGER
+    run add LEDGER old
   step ADD
     reads CARDS LATE
     creates COPY
@@ -269,7 +257,7 @@ fn check_cut_short(rerun: fn()) {
     expect read_file("data/LEDGER") == if is_saved { "old\nlate\n" } else { "old\n" }
 
     // The operator can't tell which it was, and may give the option again.
-    _ = run_deck(late_post, if is_saved { 1 } else { 0 }, "--rerun POST")
+    _ = run_deck(late_post, 0, "--rerun POST")
     expect read_file("data/LEDGER") == "old\nlate\n"
     write_file("deck", "{late_post}\nstep MORE")
     expect run_command("deck data").exit_code == 2

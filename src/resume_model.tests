@@ -5,18 +5,15 @@
 import random
 import ./drawn { DrawnJob, DrawnNight, DrawnStep }
 import ./log_model { Files, Run }
-import ./rerun_model { Finish, Marks }
+import ./rerun_model
 
-// `editions` tells apart the versions of each file that exists. `finishes` has each job that has
-// been saved, in order, and `marks` says where their added records really are.
+// `editions` tells apart the versions of each file that exists.
 pub data World {
   files: Files,
   editions: Map<Text, Int> = Map(),
   last_edition: Int = 0,
   kept: Map<Text, Kept> = Map(),
   finished: List<Text> = [],
-  finishes: List<Finish> = [],
-  marks: Marks = [],
 }
 
 // `editions` is from when the job started.
@@ -36,7 +33,6 @@ pub fn World.new(take files: Files) -> World {
 pub fn World.note_change(edit self, file: Text) {
   @last_edition += 1
   if @files.has(file) { @editions[file] = @last_edition } else { _ = @editions.swap_remove(file) }
-  @marks.retain(((marked, _)) => @files.has(marked))
 }
 
 // Gives the ticket's three rules, in its order. Returns the words for one that's broken.
@@ -58,10 +54,18 @@ fn World.fault(self, job: DrawnJob, start: Int) -> Text? {
   (try log_model.objection(job, kept.runs[..start]))[0]
 }
 
+pub fn World.refusal(self, night: DrawnNight, choices: [Choice]) -> rerun_model.Refusal? {
+  var named = List<Text>()
+  for at, choice in choices {
+    if choice is :rerun { named.push(night.jobs[at].name) }
+  }
+
+  rerun_model.refusal(night, @finished, named)
+}
+
 pub fn World.run_night(edit self, night: DrawnNight, choices: [Choice]) -> List<Expected> {
   var results = List<Expected>()
   var unfinished = List<DrawnJob>()
-  first_finish = @finishes.size
   for at, job in night.jobs {
     is_held = unfinished.any(other => not log_model.reasons_to_hold(job, other).is_empty())
     has_finished = @finished.has(job.name)
@@ -70,7 +74,7 @@ pub fn World.run_night(edit self, night: DrawnNight, choices: [Choice]) -> List<
     } else if is_held {
       Expected { label: "held" }
     } else if has_finished {
-      @rerun_job(night, job, first_finish)
+      @rerun_job(night, at)
     } else {
       @run_job(job, choices[at])
     }
@@ -82,46 +86,31 @@ pub fn World.run_night(edit self, night: DrawnNight, choices: [Choice]) -> List<
   results
 }
 
-// The finishes from `first_finish` on are this run's.
-fn World.rerun_job(edit self, night: DrawnNight, job: DrawnJob, first_finish: Int) -> Expected {
-  var runs = List<Run>(), files = copy @files
-  story = log_model.play(job, edit runs, edit files)
+fn World.rerun_job(edit self, night: DrawnNight, at: Int) -> Expected {
+  job = night.jobs[at]
+  before = copy @files
+  var runs = List<Run>()
+  story = log_model.play(job, edit runs, edit @files)
   var lines = copy story.lines[1..]
-  remarks: List<Text> = ["the job is being rerun: it had already finished on night 1"]
   if lines.find_where(line => line.starts_with("it keeps")) is some(keeping) {
     lines.truncate(keeping)
+    lines.push("its earlier finish still stands, so a later run skips it unless it's rerun")
   } else {
-    finish = Finish { job, runs, before: @files }
-    var suspects = rerun_model.suspects(night, job, @finishes)
-    for other in @finishes[first_finish..] { _ = rerun_model.follow(other, "new", edit suspects) }
-    (step, file) = rerun_model.follow(finish, "new", edit suspects) else {
-      @files = files
-      @save(finish)
-      return Expected { label: "finished", remarks, last_lines: lines }
+    if rerun_model.does_harm(night, at, runs, before) {
+      panic("a rerun has doubled or lost records")
     }
 
-    _ = lines.pop()
-    reason = "{step} adds to {file}, which may still have the records from its earlier finish"
-    lines.push("the job is given up: {reason}")
-    lines.push("none of its changes are saved, so that no record is added twice")
+    @save(job, runs)
   }
 
-  lines.push("its earlier finish still stands, so a later run skips it unless it's rerun")
-  Expected { label: "given up", remarks, last_lines: lines }
+  remarks: List<Text> = ["the job is being rerun: it had already finished on night 1"]
+  Expected { label: story.ending.label, remarks, last_lines: lines }
 }
 
-fn World.save(edit self, finish: Finish) {
-  // The harm that must never happen, judged by where the records really are.
-  repeat = rerun_model.follow(finish, "new", edit @marks)
-  if repeat is not none { panic("a job has added to its own earlier records") }
-  for edit mark in @marks {
-    if mark.1 == "new" { mark.1 = finish.job.name }
-  }
-
-  @finished.push(finish.job.name)
-  @finishes.push(finish)
-  for at, step in finish.job.steps {
-    if finish.runs[at].code is none { continue }
+fn World.save(edit self, job: DrawnJob, runs: [Run]) {
+  @finished.push(job.name)
+  for at, step in job.steps {
+    if runs[at].code is none { continue }
     for file in step.writes() + step.deletes { @note_change(file) }
   }
 }
@@ -155,10 +144,9 @@ fn World.run_job(edit self, job: DrawnJob, choice: Choice) -> Expected {
     remarks.push("keep S{at}, which {ending}")
   }
 
-  before = copy @files
   story = log_model.play(job, edit runs, edit @files)
   if story.ending == :finished {
-    @save(Finish { job, runs, before })
+    @save(job, runs)
   } else {
     @kept[job.name] = Kept { steps: job.steps, runs, editions: @editions }
   }

@@ -33,9 +33,8 @@ pub type Permissions = Int where 0 <= it <= 0o777
 pub data MissingInput { file: Text }
 
 // What a step did to a file that it creates or extends. Its own records begin at the byte `start`
-// of its copy, after any that it was given to add to. If it reads and creates the file, and only
-// added to the end of it, `grown_from` is the size that it was given.
-pub data Output { file: Text, effect: Effect, start: Size = 0, grown_from: Size? = none }
+// of its copy, after any that it was given to add to.
+pub data Output { file: Text, effect: Effect, start: Size = 0 }
 
 pub type Effect =
   | created(records: Int)
@@ -125,7 +124,7 @@ fn Workspace.prepare_file(self, history: [Outcome], file: Text) {
   // there's none. So nothing is left of what an earlier try added.
   claim if succeeds and is_extended { io.Folder.copy_file returned _ or io.Folder.save returned _ }
   claim before io.Folder.copy_file(_, from, to, _) {
-    to == own_copy and @is_current(history, file, from)
+    to == own_copy and @is_current(history, file, from) and @job.steps[history.size].takes_in(file)
   }
 
   claim before io.Folder.save(_, to, records, _, _) {
@@ -207,8 +206,7 @@ fn Workspace.output(self, history: [Outcome], file: Text) -> Output {
 
   written = @data.open(path)
   if @job.steps[history.size].creates.has(file) {
-    grown_from = @grown_from(history, file, written)
-    return Output { file, effect: :created(count_records(written, 0)), grown_from }
+    return Output { file, effect: :created(count_records(written, 0)) }
   }
 
   source = @locate(history, file) else return addition(file, written, 0)
@@ -226,12 +224,6 @@ fn Workspace.output(self, history: [Outcome], file: Text) -> Output {
 
   edit_copy(@data, path, own_copy => own_copy.resize(old_size))
   Output { file, effect: :extended(0), start: old_size }
-}
-
-fn Workspace.grown_from(self, history: [Outcome], file: Text, written: io.File) -> Size? {
-  if not @job.steps[history.size].reads.has(file) { return none }
-  given = @data.open(try @locate(history, file))
-  if written.size() > given.size() { shared_start(written, given) } else { none }
 }
 
 fn addition(file: Text, written: io.File, start: Size) -> Output {

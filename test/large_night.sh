@@ -79,10 +79,25 @@ seq 254 | diff - data/LONG
 cmp data/BIG data/COPY
 cmp data/BIG data/HUGE
 
-# Then they're all rerun. The files that they add to have been removed, so each adds its records anew.
-rm data/KEPT data/LONG data/HUGE
-"$PROGRAM" deck data --night 2 $(sed -n 's/^job /--rerun /p' deck) > log
+# Those build on their own output, so they can't be rerun.
+"$PROGRAM" deck data --night 2 $(sed -n 's/^job /--rerun /p' deck) > log 2> errors || [ $? = 2 ]
+grep -q "J1 can't be rerun" errors
+
+# On the third night each job makes its files afresh, and they're all rerun on a corrected input.
+{
+  for job in $(seq $jobs); do
+    printf 'job J%s\nstep S\nreads GO\ncreates F%s\nrun cp GO F%s\n' $job $job $job
+  done
+  printf 'job LONG\nstep OPEN\ncreates LONG\n'
+  for step in $(seq 254); do printf 'step S%s\nextends LONG\nrun echo %s >> LONG\n' $step $step; done
+  printf 'job BIG\nstep OPEN\nreads GO\ncreates HUGE\nrun cp GO HUGE\n'
+  printf 'step S\nextends HUGE\nrun seq 2 5000001 >> HUGE\n'
+} > deck
+
+"$PROGRAM" deck data --night 3 > log
+echo 1 > data/GO
+"$PROGRAM" deck data --night 3 $(sed -n 's/^job /--rerun /p' deck) > log
 [ "$(grep -c 'is being rerun' log)" = $((jobs + 2)) ]
-seq $jobs | diff - data/KEPT
+[ "$(cat data/F* | grep -cx 1)" = $jobs ]
 seq 254 | diff - data/LONG
-seq 2 5000001 | cmp - data/HUGE
+cmp data/BIG data/HUGE

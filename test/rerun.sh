@@ -15,13 +15,13 @@ expect_log() {
   grep -qF -- "$1" log || { echo "expected '$1' in the log"; cat log; exit 1; }
 }
 
-# The run has to be refused, and name the job $1.
+# The run has to be refused, with a message that matches $1.
 expect_refusal() {
-  job=$1
+  pattern=$1
   shift
   expect_exit 2 "$@"
   [ ! -s log ]
-  grep -q "$job" errors
+  grep -q "$pattern" errors
 }
 
 mkdir data
@@ -78,6 +78,5 @@ expect_refusal PRINT night.deck data --rerun PRINT --restart PRINT
 # A job isn't rerun onto its own records.
 printf 'job POST\nstep ADD\nextends LEDGER\nrun echo bob 700 >> LEDGER\n' > post.deck
 expect_exit 0 post.deck data
-expect_exit 1 post.deck data --rerun POST
-expect_log 'given up: ADD adds to LEDGER, which may still have the records from its earlier finish'
+expect_refusal 'POST.*LEDGER' post.deck data --rerun POST
 echo 'bob 700' | diff - data/LEDGER
