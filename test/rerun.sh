@@ -80,3 +80,72 @@ printf 'job POST\nstep ADD\nextends LEDGER\nrun echo bob 700 >> LEDGER\n' > post
 expect_exit 0 post.deck data
 expect_refusal 'POST.*LEDGER' post.deck data --rerun POST
 echo 'bob 700' | diff - data/LEDGER
+
+# Reruns that would double or lose records are refused, and one that builds a file afresh isn't.
+rm -r data
+mkdir data
+echo 'bob 35' > data/CARDS
+echo old > data/MASTER
+echo nan > data/NAMES
+cat > night.deck <<'END'
+job UPDATE
+step MERGE
+  reads MASTER CARDS
+  creates TEMP.NEW
+  run cat MASTER CARDS > TEMP.NEW
+step BACK
+  reads TEMP.NEW
+  creates MASTER
+  run cp TEMP.NEW MASTER
+job POST
+step ADD
+  reads CARDS
+  extends DAILY
+  run cat CARDS >> DAILY
+job ROLL
+step MOVE
+  reads DAILY
+  extends HISTORY
+  deletes DAILY
+  run cat DAILY >> HISTORY
+job OPEN
+step HEAD
+  creates LEDGER
+  run echo head > LEDGER
+job ENTER
+step ADD
+  reads CARDS
+  extends LEDGER
+  run cat CARDS >> LEDGER
+job BUILD
+step CLEAR
+  deletes WORK
+step HEAD
+  skip if CLEAR > 0
+  creates TITLE
+  run echo roster > TITLE
+step LIST
+  skip if CLEAR > 0
+  reads TITLE NAMES
+  extends WORK
+  run cat TITLE NAMES >> WORK
+job PRINT
+step COPY
+  reads WORK
+  creates PAGE
+  deletes WORK
+  run cp WORK PAGE
+END
+printf 'job FIX\nstep PUNCH\ncreates NAMES\nrun echo ann > NAMES\n' | cat - night.deck > fixed.deck
+
+expect_exit 0 night.deck data
+expect_refusal 'UPDATE.*own output in MASTER' night.deck data --rerun UPDATE
+expect_refusal 'POST.*own output in DAILY' night.deck data --rerun POST
+expect_refusal 'OPEN.*ENTER has changed LEDGER' night.deck data --rerun OPEN
+expect_refusal 'BUILD.*PRINT has changed WORK' night.deck data --rerun BUILD
+expect_exit 0 fixed.deck data --rerun BUILD --rerun PRINT
+printf 'old\nbob 35\n' | diff - data/MASTER
+printf 'bob 35\n' | diff - data/HISTORY
+printf 'head\nbob 35\n' | diff - data/LEDGER
+printf 'roster\nann\n' | diff - data/PAGE
+[ ! -e data/WORK ]
