@@ -216,9 +216,9 @@ restart is killed before each file operation, and meets power cuts and disk fail
 **Reruns.** Proved:
 - The jobs that may be rerun are just those that `--rerun` names, and `--restart` names none of them.
 - A rerun begins at its first step and keeps no work.
-- Given which jobs were found to have finished, no step of a rerun is ever given a permanent file that
-  its job writes, unless an earlier step of that rerun has made it afresh. Nor does a rerun use a
-  permanent file that a later finished job writes.
+- No step of a rerun takes in a permanent file that its job writes, unless an earlier step of that
+  rerun has created or deleted it. Nor does a rerun use a permanent file that a later finished job
+  writes. Finding which jobs have finished is only tested, and so is which files a step takes in.
 - If a reason is found to refuse a rerun, no job starts, and the run exits with 2.
 
 It's only tested that the refusals are just those of [the two rules](#rerunning-a-finished-job),
@@ -234,11 +234,11 @@ meets power cuts and disk failures.
 - Before its command runs, a step gets a fresh copy of each file that it extends, as the steps before
   it left the file, or an empty one if there's none. It never comes from a step that was undone.
   Supplying its final newline after that is only tested.
-- It gets such a copy of each file that it reads, too, and of each permanent one that it deletes,
-  unless the file is missing.
 - So if commands only add to what they're given, a restart repeats no record. The file has each
   earlier step's records once, unless it has been replaced or deleted since, and none from a step
   that was undone. That leaves out whatever it held before the job started, as on a rerun.
+- A step gets a copy of each other file that it takes in, unless that's missing. It's only tested
+  that those are the files that it reads, and with a command, the permanent ones that it deletes.
 - Unless it's being rerun, a job is only started if no record is found that it has finished on this
   night. Writing that record, and finding it, are only tested.
 - A run saves a job at most once, from its steps' final files, and only after all of those are on

@@ -1,4 +1,6 @@
 # Reviews
+Each review describes the commit that it names. Of the four bugs below, only the second review's
+bug 3, about `chmod`, is still open.
 
 ## 2027-01-09, of d29e79d
 One bug was found.

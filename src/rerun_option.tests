@@ -89,7 +89,8 @@ test "a rerun that doesn't finish holds later jobs, keeps nothing, and still sta
 
 // T's command fails once LEDGER is gone.
 test "a rerun that uses up its restarts saves nothing, and isn't offered --restart" with scenarios {
-  text = "job A\nstep S\nreads CARDS\ncreates F\nrun copy CARDS F\nstep T\ndeletes LEDGER\nrun copy LEDGER X"
+  first = "step S\nreads CARDS\ncreates F\nrun copy CARDS F"
+  text = "job A\n{first}\nstep T\ndeletes LEDGER\nrun copy LEDGER X"
   after_finishing(text, () => {
     log = run_deck(text, 1, "--rerun A")
     expect log.count("T FAILS") == 3 and log.contains("has none left")

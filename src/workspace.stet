@@ -133,7 +133,7 @@ fn Workspace.prepare_file(self, history: [Outcome], file: Text) {
 
   claim before end_last_record(_, path) { is_extended and path == own_copy }
 
-  // A command misses no records that its step declares, so none are deleted unseen.
+  // The step gets every file that it takes in, so none is deleted without its command having it.
   claim if succeeds and @job.steps[history.size].takes_in(file) {
     io.Folder.copy_file returned _ or @is_absent(history, file)
   }
