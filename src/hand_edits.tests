@@ -1,15 +1,11 @@
 // These tests run the real main, and change its data folder behind its back.
-import file_details
 import io
-import sim
 import server/scenarios { main_host, read_file, run_command, start_command, wait, write_file }
-import ./fake_shell
-import ./main
+import ./machine { file_paths, mode_of, on_a_machine, pause_at_each_file_operation, set_mode }
 
-with fake_shell.Logbook = fake_shell.Entries {}
-
-fn with_deck(text: Str, scene: fn()) {
-  scenarios.run(main.main, autostart: false, other_programs: _ => fake_shell.run(), () => {
+// Runs a scene on a machine that has this deck, and one record in LEDGER.
+fn with_ledger(text: Str, scene: fn()) {
+  on_a_machine(() => {
     write_file("deck", text)
     write_file("data/LEDGER", "ann\n")
     scene()
@@ -17,19 +13,22 @@ fn with_deck(text: Str, scene: fn()) {
 }
 
 test "a line that's added by hand while a job runs isn't lost" with scenarios {
-  with_deck("job POST\nstep ADD\nextends LEDGER\nrun add LEDGER bob\nstep S\nrun sleep 60", () => {
-    process = start_command("deck data")
-    wait(30s)
-    write_file("data/LEDGER", "ann\ndee\n")
-    expect process.wait_for_exit(1m) == 1 and read_file("data/LEDGER") == "ann\ndee\n"
+  with_ledger(
+    "job POST\nstep ADD\nextends LEDGER\nrun add LEDGER bob\nstep S\nrun sleep 60",
+    () => {
+      process = start_command("deck data")
+      wait(30s)
+      write_file("data/LEDGER", "ann\ndee\n")
+      expect process.wait_for_exit(1m) == 1 and read_file("data/LEDGER") == "ann\ndee\n"
 
-    log = process.stdout()
-    expect log.contains("given up: LEDGER has been edited from outside since the job started\n")
-    expect log.contains("none of its changes are saved\n") and not log.contains("as they were")
+      log = process.stdout()
+      expect log.contains("given up: LEDGER has been edited from outside since the job started\n")
+      expect log.contains("none of its changes are saved\n") and not log.contains("as they were")
 
-    expect start_command("deck data").wait_for_exit(2m) == 0
-    expect read_file("data/LEDGER") == "ann\ndee\nbob\n"
-  })
+      expect start_command("deck data").wait_for_exit(2m) == 0
+      expect read_file("data/LEDGER") == "ann\ndee\nbob\n"
+    },
+  )
 }
 
 table HandEdit | verb: Str | before: Str? | after: Str? {
@@ -87,7 +86,7 @@ test "no job saves over a change from outside, and no step is blamed for one" wi
   at = each(30s, 90s, 150s)
 
   // The step may well fail because of what it was given.
-  with_deck(
+  with_ledger(
     three_steps(uses, then: if at < 2m { each("exit 0", "exit 8") } else { "exit 0" }),
     () => {
       (exit_code, log) = run_with_edit(change, at)
@@ -102,7 +101,7 @@ test "a step that fails after such a change isn't blamed, even if the file isn't
     with scenarios {
   failing = "step FAIL\nrun sleep 60; exit 8"
   posting = "step ADD\nextends LEDGER"
-  with_deck(each("job A\n{failing}\n{posting}", "job A\n{posting}\n{failing}"), () => {
+  with_ledger(each("job A\n{failing}\n{posting}", "job A\n{posting}\n{failing}"), () => {
     (exit_code, log) = run_with_edit(:added_to, 30s)
     expect exit_code == 1 and log.contains("given up: LEDGER has") and not log.contains("FAILS")
   })
@@ -117,47 +116,31 @@ test "a change to a file that the job leaves alone gives no job up" with scenari
     (if change.before is none { "" } else { "reads LEDGER" }, 90s),
   )
 
-  with_deck(three_steps(uses), () => {
+  with_ledger(three_steps(uses), () => {
     expect run_with_edit(change, at).0 == 0
     expect read_file("data/LEDGER") == change.after and read_file("data/REPORT") == ""
   })
 }
 
 test "a chmod from outside isn't an edit, and is kept" with scenarios {
-  with_deck(three_steps("extends LEDGER", then: "add LEDGER bob"), () => {
+  with_ledger(three_steps("extends LEDGER", then: "add LEDGER bob"), () => {
     process = start_command("deck data")
     wait(90s)
-    main_host().run_function(() => {
-      file_details.chmod("data/LEDGER", 0o600) catch e { panic("{e}") }
-    })
-
+    set_mode("data/LEDGER", 0o600)
     expect process.wait_for_exit(10m) == 0 and read_file("data/LEDGER") == "ann\nbob\n"
-    expect main_host().run_function(() => {
-      (file_details.metadata("data/LEDGER", false) catch e { panic("{e}") })?.mode
-    }) == 0o600
+    expect mode_of("data/LEDGER") == 0o600
   })
 }
 
-fn is_being_saved() -> Bool {
-  paths = main_host().edit_disk(disk => disk.files.keys())
-  paths.any(path => path.ends_with("/put/LEDGER"))
-}
+fn is_being_saved() -> Bool { file_paths().any(path => path.ends_with("/put/LEDGER")) }
 
 test "an edit at any moment until the job's changes are being saved is kept" with scenarios {
-  last_operation = 400
-  operation = each(1..=last_operation)
-  with_deck("job A\nstep S\nextends LEDGER\nrun add LEDGER bob", () => {
-    (result, was_too_late) = sim.pause_at_file_operation(
-      operation,
-      1m,
-      () => run_command("deck data"),
-      _ => {
-        write_file("data/LEDGER", "dee\n{read_file("data/LEDGER") else ""}")
-        is_being_saved()
-      },
-    )
+  with_ledger("job A\nstep S\nextends LEDGER\nrun add LEDGER bob", () => {
+    (result, was_too_late) = pause_at_each_file_operation("deck data", limit: 400, _ => {
+      write_file("data/LEDGER", "dee\n{read_file("data/LEDGER") else ""}")
+      is_being_saved()
+    })
 
-    if operation == last_operation { expect was_too_late is none }  // So every moment was tried.
     expect not result.stdout.contains("FAILS")
     if was_too_late == false {
       kept = if result.exit_code == 0 { "dee\nann\nbob\n" } else { "dee\nann\n" }

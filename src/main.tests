@@ -1,33 +1,11 @@
 // These tests run the real main on a simulated machine.
-import file_details
-import system
 import unix
 import server/scenarios {
   CommandResult, main_host, power_loss, read_file, read_file_bytes, run_command, set_disk_fault,
   start_command, wait, write_file,
 }
-import ./fake_shell
+import ./machine { file_paths, folder_paths, mode_of, run_night, set_mode, with_deck, work_folders }
 import ./model
-
-with fake_shell.Logbook = fake_shell.Entries {}
-
-// Runs a scene on a machine that has this deck, and a data folder with CARDS and LEDGER.
-fn with_deck(text: Str, scene: fn()) {
-  scenarios.run(main, autostart: false, other_programs: _ => fake_shell.run(), () => {
-    write_file("deck", text)
-    write_file("data/CARDS", "ann\nbob\n")
-    write_file("data/LEDGER", "old\n")
-    scene()
-  })
-}
-
-// Runs the deck, and returns its log without the times and the indentation.
-fn run_night(exit_code: Int = 0, options: Str = "") -> Text {
-  result = run_command("deck data {options}")
-  expect result.stderr == "" and result.exit_code == exit_code
-  lines = result.stdout.lines().map(line => if line.starts_with("  ") { line[13..] } else { line })
-  lines.map(line => line.trim()).join("\n")
-}
 
 test "a deck that's missing or wrong is refused" with scenarios {
   with_deck("job A\nsteps B\n", () => {
@@ -233,28 +211,10 @@ test "however a step locks its folders, the night goes on and leaves no work fil
   })
 }
 
-fn work_folders() -> List<Text> {
-  folders = main_host().edit_disk(disk => disk.folders.keys())
-  folders.filter(path => path.starts_with("data/.restart/work/"))
-}
-
 // The folder of a job that's at its first step.
 fn first_step_folder(job: Str) -> Text {
   work_folders().first_where(path => path.contains("/{job}.") and path.ends_with("/0.0"))
     else panic("the job isn't running")
-}
-
-fn set_mode(path: Str, mode: Int) {
-  main_host().run_function(() => {
-    file_details.chmod(system.any_path(path), mode) catch e { panic("{e}") }
-  })
-}
-
-fn mode_of(path: Str) -> Int? {
-  main_host().run_function(() => {
-    found = file_details.metadata(system.any_path(path), false) catch e { panic("{e}") }
-    found?.mode
-  })
 }
 
 test "a new file has the permissions that its step left, and an old one keeps its own"
@@ -291,7 +251,7 @@ test "a private file's records stay private while a job works on them" with scen
     set_mode("data/LEDGER", 0o600)
     process = start_command("deck data")
     wait(30s)
-    paths = main_host().edit_disk(disk => disk.files.keys())
+    paths = file_paths()
     copies = paths.filter(path => read_file(path)?.ends_with("secret\n") == true)
     expect not copies.is_empty() and is_exposed("data/CARDS")
     expect not copies.any(path => is_exposed(path))
@@ -303,7 +263,7 @@ test "kept work is as private as a step's folder" with scenarios {
   uses = each("creates LEDGER", "extends LEDGER", "creates NEW\nextends LEDGER")
   with_deck("job A\nstep S\n{uses}\nrun add LEDGER secret\nstep T\nreads MISSING", () => {
     _ = run_night(exit_code: 1)
-    paths = main_host().edit_disk(disk => disk.files.keys()).filter(path => path != "deck")
+    paths = file_paths().filter(path => path != "deck")
     copies = paths.filter(path => read_file_bytes(path)?.contains("secret\n") == true)
     expect not copies.is_empty() and not copies.any(path => is_exposed(path))
   })
@@ -648,7 +608,7 @@ test "wherever and whenever one job's files hang, another job keeps its time" wi
   with_deck(text, () => {
     process = start_command("deck data")
     wait(each(10s, 30s, 50s, 70s))
-    paths = main_host().edit_disk(disk => disk.files.keys() + disk.folders.keys())
+    paths = file_paths() + folder_paths()
     used_by_late = first_step_folder("LATE")
     place =
       each(paths.filter(path => path.starts_with("data/") and not used_by_late.starts_with(path)))

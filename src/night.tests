@@ -9,7 +9,7 @@ import server/scenarios {
 import ./drawn { DrawnNight }
 import ./fake_shell { Logbook }
 import ./log_model { Files, Story }
-import ./main
+import ./machine { on_a_machine }
 import ./resume_model { Choice, Expected, World }
 import ./timeline { Sighting }
 
@@ -24,16 +24,11 @@ fn first_files() -> Files {
 
 // Runs a scene on a machine that has the night's deck and the first files.
 fn with_night(night: DrawnNight, scene: fn()) {
-  scenarios.run(
-    main.main,
-    autostart: false,
-    other_programs: _ => fake_shell.run_with_leftovers(),
-    () => {
-      write_file("deck", night.deck_text())
-      for file, records in first_files() { write_file("data/{file}", records.join("\n") + "\n") }
-      scene()
-    },
-  )
+  on_a_machine(has_leftovers: true, () => {
+    write_file("deck", night.deck_text())
+    for file, records in first_files() { write_file("data/{file}", records.join("\n") + "\n") }
+    scene()
+  })
 }
 
 fn saved_files() -> Files {

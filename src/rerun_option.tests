@@ -1,26 +1,18 @@
 // These tests run the real main, and rerun its finished jobs with --rerun.
 import io
-import sim
 import server/scenarios {
   CommandResult, main_host, power_loss, read_file, run_command, start_command, wait, write_file,
 }
 import ./fake_shell { Logbook }
-import ./main
+import ./machine {
+  expect_refusal, file_paths, kill_at_each_file_operation, on_a_machine, run_deck, witness,
+}
 
 with Logbook = fake_shell.Entries {}
 
-// Runs a deck, and returns its log without the times and the indentation.
-fn run_deck(text: Str, exit_code: Int, options: Str = "") -> Text {
-  write_file("deck", text)
-  result = run_command("deck data {options}")
-  expect result.stderr == "" and result.exit_code == exit_code
-  lines = result.stdout.lines().map(line => if line.starts_with("  ") { line[13..] } else { line })
-  lines.map(line => line.trim()).join("\n")
-}
-
 // Runs a scene once the deck has finished on wrong cards, and they've been corrected.
 fn after_finishing(text: Str, scene: fn()) {
-  scenarios.run(main.main, autostart: false, other_programs: _ => fake_shell.run(), () => {
+  on_a_machine(() => {
     write_file("data/CARDS", "wrong\n")
     write_file("data/LEDGER", "old\n")
     _ = run_deck(text, 0)
@@ -80,7 +72,7 @@ test "a rerun that doesn't finish holds later jobs, keeps nothing, and still sta
     log = run_deck("job SPOIL\nstep S\n{spoiler}\n{text}", 1, "--rerun ROSTER")
     expect log.contains("ROSTER: {ending}\nthe job is being rerun") and log.contains("CHECK: held")
     expect log.contains("its earlier finish still stands") and not log.contains("--restart ROSTER")
-    expect not main_host().edit_disk(disk => disk.files.has("data/.restart/kept/1.ROSTER"))
+    expect not file_paths().has("data/.restart/kept/1.ROSTER")
 
     expect run_deck(text, 0).contains("ROSTER: finished earlier")
     expect read_file("data/NAMES") == "roster.1\nwrong\n"
@@ -112,12 +104,9 @@ test "a named job that hasn't finished on this night runs as it would without th
   })
 }
 
-// WITNESS shows if any job starts.
-fn expect_refusal(text: Str, options: Str, problem: Str) {
-  write_file("deck", "job WITNESS\nstep S\nrun sign WITNESS S\n{text}")
-  expect run_command("deck data {options}")
-    == CommandResult { exit_code: 2, stderr: "restart: {problem}\n" }
-  expect Logbook.all().is_empty()
+fn expect_deck_refused(text: Str, options: Str, problem: Str) {
+  write_file("deck", witness + text)
+  expect_refusal(run_command("deck data {options}"), problem)
 }
 
 test "a mistake in --rerun, or an edit to a finished job, refuses the run" with scenarios {
@@ -133,7 +122,7 @@ test "a mistake in --rerun, or an edit to a finished job, refuses the run" with 
     (edited, "PRINT", different),
   )
 
-  after_finishing(roster, () => { expect_refusal(text, "--rerun {options}", problem) })
+  after_finishing(roster, () => { expect_deck_refused(text, "--rerun {options}", problem) })
 }
 
 const own_output = "--rerun: POST can't be rerun, since it would build on its own output in LEDGER"
@@ -145,7 +134,7 @@ test "a job that builds on its own output isn't rerun, whatever it did and the f
   after_finishing(text, () => {
     if each(false, true) { write_file("data/LEDGER", "") }
     ledger = read_file("data/LEDGER")
-    expect_refusal(text, "--rerun POST", own_output)
+    expect_deck_refused(text, "--rerun POST", own_output)
     expect read_file("data/LEDGER") == ledger
   })
 }
@@ -155,7 +144,7 @@ test "a job isn't rerun if a later one has changed its files, even along with th
   text = "job OPEN\nstep S\ncreates LEDGER\n{post}"
   problem = "--rerun: OPEN can't be rerun, since the later job POST has changed LEDGER"
   after_finishing(text, () => {
-    expect_refusal(text, each("--rerun OPEN", "--rerun POST --rerun OPEN"), problem)
+    expect_deck_refused(text, each("--rerun OPEN", "--rerun POST --rerun OPEN"), problem)
 
     // Only this night's finishes count.
     _ = run_deck("{text}; exit 1", 1, "--night 2")
@@ -167,13 +156,13 @@ test "a job isn't rerun if a later one has changed its files, even along with th
 test "the other reasons to refuse a run come before a rerun's" with scenarios {
   text = "{post}\njob LAST"
   after_finishing(text, () => {
-    expect_refusal(text, "--rerun POST --rerun X", "--rerun: the deck has no job named `X`")
+    expect_deck_refused(text, "--rerun POST --rerun X", "--rerun: the deck has no job named `X`")
     edited = "a different job named LAST has already finished on night 1"
-    expect_refusal("{text}\nstep S", "--rerun POST", edited)
+    expect_deck_refused("{text}\nstep S", "--rerun POST", edited)
 
     _ = run_deck("job LAST", 0, "--night 2")
     early = "a job has finished on night 2 in that data folder, so earlier nights are refused"
-    expect_refusal(text, "--rerun POST", early)
+    expect_deck_refused(text, "--rerun POST", early)
   })
 }
 
@@ -185,7 +174,7 @@ test "a job whose save a killed run left half done counts toward a refusal" with
       }
     })
 
-    expect_refusal(post, "--rerun POST", own_output)
+    expect_deck_refused(post, "--rerun POST", own_output)
   })
 }
 
@@ -268,17 +257,8 @@ fn check_cut_short(rerun: fn()) {
 test "a kill at any moment of a rerun saves all of it or none, and the job has still finished"
     with scenarios {
   set_time_limit(120s)
-  last_operation = 400
-  operation = each(1..=last_operation)
   check_cut_short(() => {
-    (_, killed) = sim.pause_at_file_operation(
-      operation,
-      5m,
-      () => run_command("deck data --rerun POST"),
-      process => sim.kill(process),
-    )
-
-    if operation == last_operation { expect killed is none }  // So every moment was tried.
+    kill_at_each_file_operation("deck data --rerun POST", limit: 400)
   })
 }
 

@@ -1,27 +1,15 @@
 // These tests run the real main on a data folder in which jobs have already finished.
 import io
-import sim
 import server/scenarios { CommandResult, main_host, read_file, run_command, write_file }
 import ./fake_shell { Logbook }
-import ./main
+import ./machine { expect_refusal, file_paths, kill_at_each_file_operation, on_a_machine, witness }
 
 with Logbook = fake_shell.Entries {}
 
-fn on_a_machine(scene: fn()) {
-  scenarios.run(main.main, autostart: false, other_programs: _ => fake_shell.run(), scene)
-}
-
-fn run_deck(text: Str, night: Int = 1) -> CommandResult {
+// Runs a deck that may well be refused.
+fn submit(text: Str, night: Int = 1) -> CommandResult {
   write_file("deck", text)
   run_command("deck data --night {night}")
-}
-
-// This job is added to decks that should be refused, to show if any job starts.
-const witness = "job WITNESS\nstep S\nrun sign WITNESS S\n"
-
-fn expect_refusal(result: CommandResult, message: Str) {
-  expect result == CommandResult { exit_code: 2, stderr: "restart: {message}\n" }
-  expect Logbook.all().is_empty()
 }
 
 fn too_early(latest: Int) -> Text {
@@ -65,12 +53,12 @@ test "a finished job is different if any one of its statements is" with scenario
   )
 
   on_a_machine(() => {
-    expect run_deck(post).exit_code == 0
+    expect submit(post).exit_code == 0
     edited = post.replace(before, after)
     message = "a different job named POST has already finished on night 1"
-    expect_refusal(run_deck(witness + edited), message)
-    expect run_deck(post).stdout.contains("POST: finished earlier")
-    expect run_deck(edited, night: 2).stdout.contains("the job starts")
+    expect_refusal(submit(witness + edited), message)
+    expect submit(post).stdout.contains("POST: finished earlier")
+    expect submit(edited, night: 2).stdout.contains("the job starts")
   })
 }
 
@@ -78,8 +66,8 @@ test "a finished job is the same however it's laid out, and wherever it is" with
   layout = each("\n\n", "\n# a comment\n", "\n\t  ", " \r\n")
   text = post.replace("\n", layout).replace("F TEMP.T", each("F TEMP.T", " F\tTEMP.T"))
   on_a_machine(() => {
-    expect run_deck("{post}\njob NEXT").exit_code == 0
-    result = run_deck(each(text, witness + text, "{text}\n{witness}"))
+    expect submit("{post}\njob NEXT").exit_code == 0
+    result = submit(each(text, witness + text, "{text}\n{witness}"))
     expect result.exit_code == 0 and result.stdout.contains("POST: finished earlier")
     expect read_file("data/LEDGER") == "post\n"
   })
@@ -87,8 +75,8 @@ test "a finished job is the same however it's laid out, and wherever it is" with
 
 test "a refusal names each job that's different" with scenarios {
   on_a_machine(() => {
-    expect run_deck("job A\njob B\njob C").exit_code == 0
-    result = run_deck("job A\nstep S\njob B\njob C\nstep S\n{witness}")
+    expect submit("job A\njob B\njob C").exit_code == 0
+    result = submit("job A\nstep S\njob B\njob C\nstep S\n{witness}")
     expect_refusal(result, "different jobs named A, C have already finished on night 1")
   })
 }
@@ -102,7 +90,7 @@ test "a job that the old program recorded as finished counts as unchanged" with 
       }
     })
 
-    result = run_deck(post)
+    result = submit(post)
     expect result.exit_code == 0 and result.stdout.contains("POST: finished earlier")
   })
 }
@@ -111,8 +99,8 @@ test "forgetting --night doesn't run the first night's jobs over the second's fi
     with scenarios {
   report = "job REPORT\nstep S\ncreates TOTALS\nrun add TOTALS"
   on_a_machine(() => {
-    expect run_deck("{report} monday; exit 1").exit_code == 1
-    expect run_deck("{report} tuesday", night: 2).exit_code == 0
+    expect submit("{report} monday; exit 1").exit_code == 1
+    expect submit("{report} tuesday", night: 2).exit_code == 0
 
     write_file("deck", "{witness}{report} monday")
     expect_refusal(run_command("deck data"), too_early(latest: 2))
@@ -138,7 +126,7 @@ test "whatever is run in whatever order, no night's work lands on a later one's"
       name: Text = if submission.is_second_job { "B.99" } else { "A" }
       code = if submission.passes { 0 } else { 1 }
       command = "add LEDGER {night}; say {submission.is_edited}; exit {code}"
-      result = run_deck("job {name}\nstep S\nextends LEDGER\nrun {command}", night)
+      result = submit("job {name}\nstep S\nextends LEDGER\nrun {command}", night)
       if night < latest {
         expect_refusal(result, too_early(latest))
       } else if finished.get((night, name)) is some(saved) {
@@ -158,22 +146,13 @@ test "whatever is run in whatever order, no night's work lands on a later one's"
 }
 
 test "a refusal completes what a killed run was saving, and counts that job" with scenarios {
-  last_operation = 300
-  operation = each(1..=last_operation)
   (night, message) =
     each((1, too_early(latest: 2)), (2, "a different job named A has already finished on night 2"))
 
   on_a_machine(() => {
     write_file("deck", "job A\nstep S\ncreates F G")
-    (_, killed) = sim.pause_at_file_operation(
-      operation,
-      1m,
-      () => run_command("deck data --night 2"),
-      process => sim.kill(process),
-    )
-
-    if operation == last_operation { expect killed is none }  // So every moment was tried.
-    result = run_deck("job A\nstep S\nrun sign A S", night)
+    kill_at_each_file_operation("deck data --night 2", limit: 300)
+    result = submit("job A\nstep S\nrun sign A S", night)
     is_saved = read_file("data/F") is not none
     expect (read_file("data/G") is not none) == is_saved
     if is_saved { expect_refusal(result, message) } else { expect result.exit_code == 0 }
@@ -182,43 +161,33 @@ test "a refusal completes what a killed run was saving, and counts that job" wit
 
 // The nights and jobs that have kept work.
 fn kept_names() -> List<Text> {
-  paths = main_host().edit_disk(disk => disk.files.keys())
-  paths.filter_map(path => Text(try path.strip_prefix("data/.restart/kept/"))).sorted()
+  file_paths().filter_map(path => Text(try path.strip_prefix("data/.restart/kept/"))).sorted()
 }
 
 fn failing(name: Str) -> Text { "job {name}\nstep S\nstep T\nrun exit 1\n" }
 
 test "kept work is removed when its job finishes, or any job does on a later night" with scenarios {
   on_a_machine(() => {
-    for night in [9, 10, 11] { _ = run_deck(failing("A") + failing("A.2"), night) }
+    for night in [9, 10, 11] { _ = submit(failing("A") + failing("A.2"), night) }
     expect kept_names() == ["10.A", "10.A.2", "11.A", "11.A.2", "9.A", "9.A.2"]
 
-    expect run_deck("job A", night: 9).exit_code == 0
+    expect submit("job A", night: 9).exit_code == 0
     expect kept_names() == ["10.A", "10.A.2", "11.A", "11.A.2", "9.A.2"]
 
     // These finish at the same time, so each finds the same work to remove.
-    expect simulate(only: [], () => run_deck("job B\njob C\njob D", night: 11)).exit_code == 0
+    expect simulate(only: [], () => submit("job B\njob C\njob D", night: 11)).exit_code == 0
     expect kept_names() == ["11.A", "11.A.2"]
   })
 }
 
 test "a kill at any moment leaves kept work just if no job has finished to remove it"
     with scenarios {
-  last_operation = 300
-  operation = each(1..=last_operation)
   night = each(1, 2)
   on_a_machine(() => {
-    _ = run_deck(failing("A"))
+    _ = submit(failing("A"))
     write_file("deck", "job A\nstep S\ncreates F")
-    (_, killed) = sim.pause_at_file_operation(
-      operation,
-      1m,
-      () => run_command("deck data --night {night}"),
-      process => sim.kill(process),
-    )
-
-    if operation == last_operation { expect killed is none }  // So every moment was tried.
-    expect run_deck("", night).exit_code == 0
+    kill_at_each_file_operation("deck data --night {night}", limit: 300)
+    expect submit("", night).exit_code == 0
     expect kept_names() == if read_file("data/F") is none { ["1.A"] } else { [] }
   })
 }

@@ -1,30 +1,17 @@
 // These tests run the real main, and restart its given-up jobs by hand.
-import sim
 import unix
 import server/scenarios {
   CommandResult, power_loss, read_file, run_command, set_disk_fault, start_command, wait,
   write_file,
 }
-import ./fake_shell { Logbook }
-import ./main
+import ./machine { kill_at_each_file_operation, on_a_machine, run_deck }
 
-with Logbook = fake_shell.Entries {}
-
-fn on_a_machine(scene: fn()) {
-  scenarios.run(main.main, autostart: false, other_programs: _ => fake_shell.run(), () => {
+fn with_cards_and_trail(scene: fn()) {
+  on_a_machine(() => {
     write_file("data/CARDS", "ann\nbob\n")
     write_file("data/TRAIL", "old\n")
     scene()
   })
-}
-
-// Runs a deck, and returns its log without the times and the indentation.
-fn run_deck(text: Str, exit_code: Int, options: Str = "") -> Text {
-  write_file("deck", text)
-  result = run_command("deck data {options}")
-  expect result.stderr == "" and result.exit_code == exit_code
-  lines = result.stdout.lines().map(line => if line.starts_with("  ") { line[13..] } else { line })
-  lines.map(line => line.trim()).join("\n")
 }
 
 const broken = """
@@ -77,7 +64,7 @@ test "a job that's given up names its latest safe step, and the option to give" 
 
   text =
     "job PAY\nrestarts 0\nstep EDIT\nstep SORT\ncreates TEMP.T\nstep IDLE\nstep RATE\nreads TEMP.T"
-  on_a_machine(() => {
+  with_cards_and_trail(() => {
     expect run_deck("{text}\n{fault}", 1).contains(expected)
     expect not run_deck(text, 0, "--restart PAY:SORT").contains("EDIT starts")
   })
@@ -98,7 +85,7 @@ test "a right choice builds on the kept steps, and saves their changes with the 
     SORT starts
     """
 
-  on_a_machine(() => {
+  with_cards_and_trail(() => {
     expect run_deck(broken, 1).contains("AUDIT: held")
     expect read_file("data/HOURS") is none and read_file("data/TRAIL") == "old\nother\n"
 
@@ -136,7 +123,7 @@ test "a wrong choice runs no step, holds later jobs, and says what rules it out"
 
     """
 
-  on_a_machine(() => {
+  with_cards_and_trail(() => {
     _ = run_deck(broken, 1)
     log = run_deck("{text}\njob LAST", 1, "--restart PAY:{options}")
     expect log.replace(
@@ -157,7 +144,7 @@ test "a job or step that isn't in the deck, or a job named twice, refuses the ru
     ("PAY:EDIT --restart OTHER --restart PAY", "PAY is named twice"),
   )
 
-  on_a_machine(() => {
+  with_cards_and_trail(() => {
     write_file("deck", broken)
     expect run_command("deck data --restart {options}")
       == CommandResult { exit_code: 2, stderr: "restart: --restart: {problem}\n" }
@@ -166,7 +153,7 @@ test "a job or step that isn't in the deck, or a job named twice, refuses the ru
 }
 
 test "with nothing kept, or without the option, a job begins at its first step" with scenarios {
-  on_a_machine(() => {
+  with_cards_and_trail(() => {
     log = run_deck("{broken}\njob EMPTY", 1, "--restart PAY --restart OTHER:NOTE --restart EMPTY")
     expect log.contains("RESTART by hand is at EDIT, the latest")
       and log.contains("EMPTY: finished")
@@ -178,7 +165,7 @@ test "with nothing kept, or without the option, a job begins at its first step" 
 }
 
 test "kept work that can't be read only lets a job begin at its first step" with scenarios {
-  on_a_machine(() => {
+  with_cards_and_trail(() => {
     _ = run_deck(broken, 1)
     write_file("data/.restart/kept/1.PAY", "damaged")
     log = run_deck(mended, 1, "--restart {each("PAY", "PAY:POST")}")
@@ -196,7 +183,7 @@ fn expect_each_record_once() {
 }
 
 test "kept work outlasts a rejection, a stop, a kill and a change from outside" with scenarios {
-  on_a_machine(() => {
+  with_cards_and_trail(() => {
     _ = run_deck(broken, 1)
     _ = run_deck(mended, 1, "--restart PAY:RATE")
 
@@ -217,20 +204,11 @@ test "kept work outlasts a rejection, a stop, a kill and a change from outside" 
 test "a kill at any moment of a restart leaves the old kept work or the new, or saves it once"
     with scenarios {
   set_time_limit(120s)
-  last_operation = 700
-  operation = each(1..=last_operation)
   text = each(mended, broken.replace("restarts 1", "restarts 0"))
-  on_a_machine(() => {
+  with_cards_and_trail(() => {
     _ = run_deck(broken, 1)
     write_file("deck", text)
-    (_, killed) = sim.pause_at_file_operation(
-      operation,
-      1m,
-      () => run_command("deck data --restart PAY:SORT"),
-      process => sim.kill(process),
-    )
-
-    if operation == last_operation { expect killed is none }  // So every moment was tried.
+    kill_at_each_file_operation("deck data --restart PAY:SORT", limit: 700)
     _ = run_deck(mended, 0, "--restart PAY:SORT")
     expect_each_record_once()
   })
@@ -239,7 +217,7 @@ test "a kill at any moment of a restart leaves the old kept work or the new, or 
 test "whatever fails during a restart by hand, each kept record is saved once" with scenarios {
   set_time_limit(120s)
   text = each(mended, broken.replace("restarts 1", "restarts 0"))
-  on_a_machine(() => {
+  with_cards_and_trail(() => {
     _ = run_deck(broken, 1)
     power_loss()
     write_file("deck", text)
@@ -258,7 +236,7 @@ test "jobs that have kept additions to one file each save theirs once, in any or
     "job {name}\n{first}\nstep USE\nreads RATES"
   })
 
-  on_a_machine(() => {
+  with_cards_and_trail(() => {
     _ = run_deck(jobs.join("\n"), 1)
     write_file("data/TRAIL", "by hand")
     write_file("data/RATES", "")
@@ -270,7 +248,7 @@ test "jobs that have kept additions to one file each save theirs once, in any or
 }
 
 test "a job whose work can't be kept says so, and leaves its older work" with scenarios {
-  on_a_machine(() => {
+  with_cards_and_trail(() => {
     _ = run_deck(broken, 1)
     write_file("deck", "job PAY\nrestarts 0\nstep S\nrun sleep 60; exit 1")
     process = start_command("deck data")
