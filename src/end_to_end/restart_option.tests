@@ -1,4 +1,4 @@
-// These tests run the real main, and restart its given-up jobs by hand.
+// Restarting given-up jobs by hand with --restart.
 import unix
 import server/scenarios {
   CommandResult, power_loss, read_file, run_command, set_disk_fault, start_command, wait,

@@ -1,4 +1,4 @@
-// These tests run the real main on drawn nights, and read the whole log. In all of them, a command
+// Drawn nights, whose files and whole logs are compared with the models'. In all of them, a command
 // that fails or is killed goes on writing, which mustn't change any later try or run.
 import random
 import sim
@@ -6,12 +6,12 @@ import unix
 import server/scenarios {
   CommandResult, power_loss, read_file, remove_file, run_command, start_command, wait, write_file,
 }
-import ./drawn { DrawnNight }
+import /src/models/drawn { DrawnNight }
+import /src/models/log_model { Files, Story }
+import /src/models/resume_model { Choice, Expected, World }
+import /src/models/timeline { Sighting }
 import ./fake_shell { Logbook }
-import ./log_model { Files, Story }
 import ./machine { on_a_machine }
-import ./resume_model { Choice, Expected, World }
-import ./timeline { Sighting }
 
 with Logbook = fake_shell.Entries {}
 
@@ -109,7 +109,8 @@ test "a night that's stopped at any minute adds no record twice" (seed: u64, min
 }
 
 // A command that's killed alone is a failure that the drawn codes don't have, so it changes which
-// attempt is kept. main.tests tries that, and disk failures, on a deck whose files don't show it.
+// attempt is kept. stops_and_crashes.tests tries that, and disk failures, on a deck whose files
+// don't show it.
 test "a crash or a power cut as it writes adds no record twice" (seed: u64) with scenarios {
   set_time_limit(120s)
   night = drawn.night(seed)

@@ -1,4 +1,4 @@
-// These tests run the real main, and rerun its finished jobs with --rerun.
+// Running finished jobs again with --rerun.
 import io
 import server/scenarios {
   CommandResult, main_host, power_loss, read_file, run_command, start_command, wait, write_file,

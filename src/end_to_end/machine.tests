@@ -3,8 +3,8 @@ import file_details
 import sim
 import system
 import server/scenarios { CommandResult, main_host, run_command, write_file }
+import /src/main
 import ./fake_shell { Logbook }
-import ./main
 
 // Runs a scene on a machine with an empty disk. With `has_leftovers`, each command that fails or is
 // killed goes on writing.
@@ -43,6 +43,13 @@ pub fn run_night(exit_code: Int = 0, options: Str = "") -> Text {
 pub fn run_deck(text: Str, exit_code: Int, options: Str = "") -> Text {
   write_file("deck", text)
   run_night(exit_code, options)
+}
+
+// Runs the machine's deck, and returns its log and the whole minutes that it took.
+pub fn timed_night(options: Str = "") -> (Text, Int) {
+  began = Clock.monotonic()
+  log = run_night(options: options)
+  (log, (Clock.monotonic() - began).seconds() / 60)
 }
 
 // This job is added to decks that should be refused, to show if any job starts.

@@ -1,8 +1,12 @@
-// These tests run the real main on a data folder in which jobs have already finished.
+// What a finished job means for later runs: it's skipped, it may refuse a run, and kept work is
+// removed.
 import io
 import server/scenarios { CommandResult, main_host, read_file, run_command, write_file }
 import ./fake_shell { Logbook }
-import ./machine { expect_refusal, file_paths, kill_at_each_file_operation, on_a_machine, witness }
+import ./machine {
+  expect_refusal, file_paths, kill_at_each_file_operation, on_a_machine, run_night, with_deck,
+  witness,
+}
 
 with Logbook = fake_shell.Entries {}
 
@@ -30,6 +34,30 @@ const post = """
   deletes OLD
   run add LEDGER post
   """
+
+test "a job finishes once a night" with scenarios {
+  with_deck("job A\nstep S\nextends LEDGER\nrun add LEDGER a", () => {
+    _ = run_night()
+    expect run_night().contains("is skipped: it has already finished on night 1")
+    expect read_file("data/LEDGER") == "old\na\n"
+    _ = run_night(options: "--night 2")
+    expect read_file("data/LEDGER") == "old\na\na\n"
+  })
+}
+
+test "a deck with a different job of a finished job's name is refused" with scenarios {
+  with_deck("job POST\nstep ADD\nextends LEDGER\nrun add LEDGER bob", () => {
+    _ = run_night()
+    write_file("deck", "job POST\nstep ADD\nextends LEDGER\nrun add LEDGER cy")
+    expect run_command("deck data") == CommandResult {
+      exit_code: 2,
+      stderr: "restart: a different job named POST has already finished on night 1\n",
+    }
+
+    _ = run_night(options: "--night 7")
+    expect read_file("data/LEDGER") == "old\nbob\ncy\n"
+  })
+}
 
 test "a finished job is different if any one of its statements is" with scenarios {
   (before, after) = each(

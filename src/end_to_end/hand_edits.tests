@@ -1,4 +1,4 @@
-// These tests run the real main, and change its data folder behind its back.
+// Changes that are made to the data folder from outside, while a job runs.
 import io
 import server/scenarios { main_host, read_file, run_command, start_command, wait, write_file }
 import ./machine { file_paths, mode_of, on_a_machine, pause_at_each_file_operation, set_mode }
