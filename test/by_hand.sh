@@ -2,18 +2,7 @@
 # Restarts jobs by hand with the built program, $PROGRAM, and a real shell. It starts in an empty
 # folder.
 set -eu
-
-# Runs the program, saves what it prints in the files log and errors, and checks its exit code.
-expect_exit() {
-  expected=$1 code=0
-  shift
-  "$PROGRAM" "$@" > log 2> errors || code=$?
-  [ "$code" = "$expected" ] || { echo "$*: exit code $code"; cat log errors; exit 1; }
-}
-
-expect_log() {
-  grep -qF -- "$1" log || { echo "expected '$1' in the log"; cat log; exit 1; }
-}
+. "$(dirname "$0")/helpers.sh"
 
 # The walk-through in README.md.
 cp "$(dirname "$0")/../examples/typo.deck" pay.deck
@@ -25,8 +14,8 @@ expect_exit 1 mended.deck data --restart PAY:POST
 expect_log 'PAY: rejected'
 expect_exit 0 --restart PAY:SORT mended.deck data
 expect_log 'keep EDIT, which ended with code 0'
-echo 'hours edited' | diff - data/TRAIL
-printf 'ann 40\ncal 38\n' | diff - data/LEDGER
+expect_file TRAIL 'hours edited\n'
+expect_file LEDGER 'ann 40\ncal 38\n'
 [ -z "$(ls data/.restart/kept)" ]
 
 # Two wrong choices and a right one. Meanwhile another job has added to a file that PAY extends.
@@ -109,9 +98,7 @@ expect_exit 1 fixed.deck data --restart PAY:RATE
 expect_log "can't restart after EDIT: it's stale, as CARDS has been edited"
 expect_exit 0 fixed.deck data --restart PAY
 expect_log "RESTART by hand is at EDIT, the latest step that's allowed"
-expect_exit 2 fixed.deck data --night 2 --restart FIX --restart PAY:SROT
-[ ! -s log ]
-grep -q SROT errors
+expect_refusal SROT fixed.deck data --night 2 --restart FIX --restart PAY:SROT
 
 # A chmod makes no step stale. An edit does, even if it keeps the size and puts the time back.
 printf 'job J\nstep READ\nreads RATES\nstep LATE\nreads MISSING\n' > stale.deck

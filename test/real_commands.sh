@@ -1,24 +1,10 @@
 #!/bin/sh
 # Runs the built program, $PROGRAM, with a real shell and real signals. It starts in an empty folder.
 set -eu
-
-# Runs a deck, saves its log in the file log, and checks its exit code.
-expect_exit() {
-  code=0
-  "$PROGRAM" "$2" data > log || code=$?
-  [ "$code" = "$1" ] || { echo "$2: expected exit code $1, but got $code"; cat log; exit 1; }
-}
-
-expect_log() {
-  grep -qF -- "$1" log || { echo "expected '$1' in the log"; cat log; exit 1; }
-}
-
-expect_file() {
-  printf "$2" | diff - "data/$1"
-}
+. "$(dirname "$0")/helpers.sh"
 
 # The example in README.md.
-expect_exit 0 "$(dirname "$0")/../examples/class.deck"
+expect_exit 0 "$(dirname "$0")/../examples/class.deck" data
 expect_log 'RESTART 1 of 2 is at SORT'
 expect_file LEDGER 'ann 800\nbob 700\ncal 760\n'
 
@@ -48,7 +34,7 @@ job CHATTERS
   step S
     run seq 100000; printf '\033[2J'
 END
-expect_exit 1 unruly
+expect_exit 1 unruly data
 expect_log 'S FAILS: it left a process running'
 expect_log 'S FAILS: it was killed by signal 9'
 expect_log 'S FAILS: it ran past its time limit of 200ms'
@@ -77,7 +63,7 @@ while [ ! -e mark ] && [ $((tries += 1)) -lt 600 ]; do sleep 0.1; done
 kill -9 $run
 wait $run 2> /dev/null || true
 expect_file LEDGER 'ann 800\nbob 700\ncal 760\n'
-expect_exit 0 killed
+expect_exit 0 killed data
 expect_file LEDGER 'ann 800\nbob 700\ncal 760\ndee 1\n'
 ls -l data/LEDGER | grep -q '^-rw-------'
 
@@ -93,7 +79,7 @@ job GO
     reads PROGRAM
     run ./PROGRAM
 END
-expect_exit 0 linked
+expect_exit 0 linked data
 ls -l data/KEY | grep -q '^-rw-------'
 
 # A command gets a copy of each file that its step deletes, if there's one, and may remove it.
@@ -110,7 +96,7 @@ job SWEEP
     deletes SPARE ABSENT
     run rm SPARE && [ ! -e ABSENT ]
 END
-expect_exit 0 sweep
+expect_exit 0 sweep data
 expect_file MASTER 'old\nbob 35\n'
 [ ! -e data/DAILY ]
 [ ! -e data/SPARE ]
@@ -130,7 +116,7 @@ job RAISE
     creates RATES
     run sleep 0.1; touch -r "$DATA/RATES" RATES; echo 'ann 25' > "$DATA/RATES"; touch -r RATES "$DATA/RATES"
 END
-expect_exit 1 edited
+expect_exit 1 edited data
 expect_log 'given up: LEDGER has been edited from outside'
 expect_log 'given up: RATES has been edited from outside'
 expect_file LEDGER 'ann 800\nbob 700\ncal 760\ndee 1\nfay 3\n'

@@ -2,27 +2,7 @@
 # Reruns finished jobs with the built program, $PROGRAM, and a real shell. It starts in an empty
 # folder.
 set -eu
-
-# Runs the program, saves what it prints in the files log and errors, and checks its exit code.
-expect_exit() {
-  expected=$1 code=0
-  shift
-  "$PROGRAM" "$@" > log 2> errors || code=$?
-  [ "$code" = "$expected" ] || { echo "$*: exit code $code"; cat log errors; exit 1; }
-}
-
-expect_log() {
-  grep -qF -- "$1" log || { echo "expected '$1' in the log"; cat log; exit 1; }
-}
-
-# The run has to be refused, with a message that matches $1.
-expect_refusal() {
-  pattern=$1
-  shift
-  expect_exit 2 "$@"
-  [ ! -s log ]
-  grep -q "$pattern" errors
-}
+. "$(dirname "$0")/helpers.sh"
 
 mkdir data
 printf 'bob 35\nann 4\n' > data/CARDS
@@ -79,7 +59,7 @@ expect_refusal PRINT night.deck data --rerun PRINT --restart PRINT
 printf 'job POST\nstep ADD\nextends LEDGER\nrun echo bob 700 >> LEDGER\n' > post.deck
 expect_exit 0 post.deck data
 expect_refusal 'POST.*LEDGER' post.deck data --rerun POST
-echo 'bob 700' | diff - data/LEDGER
+expect_file LEDGER 'bob 700\n'
 
 # Reruns that would double or lose records are refused, and one that builds a file afresh isn't.
 rm -r data
@@ -144,8 +124,8 @@ expect_refusal 'POST.*own output in DAILY' night.deck data --rerun POST
 expect_refusal 'OPEN.*ENTER has changed LEDGER' night.deck data --rerun OPEN
 expect_refusal 'BUILD.*PRINT has changed WORK' night.deck data --rerun BUILD
 expect_exit 0 fixed.deck data --rerun BUILD --rerun PRINT
-printf 'old\nbob 35\n' | diff - data/MASTER
-printf 'bob 35\n' | diff - data/HISTORY
-printf 'head\nbob 35\n' | diff - data/LEDGER
-printf 'roster\nann\n' | diff - data/PAGE
+expect_file MASTER 'old\nbob 35\n'
+expect_file HISTORY 'bob 35\n'
+expect_file LEDGER 'head\nbob 35\n'
+expect_file PAGE 'roster\nann\n'
 [ ! -e data/WORK ]
