@@ -1,5 +1,5 @@
-// Reads which jobs the operator asks to restart or rerun, and judges the step at which one is to be
-// restarted, given the work that it has kept.
+// Reads which jobs are named by --restart, and judges the step at which one is to be restarted,
+// given the work that it has kept.
 import ./history { Outcome, has_only_accepted_codes, is_possible, obeys_skips }
 import ./jobs { Job }
 import ./kept_work { KeptStep, history_of }
@@ -27,31 +27,7 @@ pub fn parse_requests(options: [Text], jobs: [Job]) -> Requests {
   requests
 }
 
-// Each of `options` is JOB. `requests` has the jobs that are to be restarted.
-pub fn parse_reruns(options: [Text], jobs: [Job], requests: Requests) -> Set<Text> {
-  claim if succeeds {
-    every name: Text { result.has(name) == options.has(name) }
-  }
-
-  claim if succeeds {
-    every name in options { not requests.has(name) }
-  }
-
-  var names = Set<Text>()
-  for name in options {
-    _ = find_job(jobs, name)
-    if names.has(name) { fail InvalidRequest { problem: "{name} is named twice" } }
-    if requests.has(name) {
-      fail InvalidRequest { problem: "{name} is also named by --restart" }
-    }
-
-    names.add(name)
-  }
-
-  names
-}
-
-fn find_job(jobs: [Job], name: Str) -> read Job {
+pub fn find_job(jobs: [Job], name: Str) -> read Job {
   jobs.first_where(job => job.name == name)
     else fail InvalidRequest { problem: "the deck has no job named `{name}`" }
 }

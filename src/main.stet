@@ -5,6 +5,7 @@ import sockets
 import system
 import unix
 import ./background { in_background }
+import ./beginning
 import ./board { Initiators }
 import ./by_hand
 import ./data_folder { Night }
@@ -43,11 +44,11 @@ fn report_error(exit_code: u8, message: Str) -> u8 {
 fn run(options: Options) -> u8 {
   // No job starts until this run has the lock, and has completed what a killed run was saving.
   claim before data_folder.recover(_) { io.Folder.lock returned _ }
-  claim before night.run(_, _) { data_folder.recover returned _ }
+  claim before night.run(_, _, _) { data_folder.recover returned _ }
 
   // A refused run starts no job, and a save that was completed just now counts toward a refusal.
   claim before data_folder.refusal(_, _, _) { data_folder.recover returned _ }
-  claim before night.run(shift, jobs) {
+  claim before night.run(shift, jobs, _) {
     data_folder.refusal(night: shift.night, jobs: jobs) returned none
   }
 
@@ -55,17 +56,31 @@ fn run(options: Options) -> u8 {
   claim if rerun.refusal returned some(_) { succeeds and result == 2 and night.run never called }
 
   // The jobs to rerun are just those that the operator named, and none is also to be restarted.
-  claim before night.run(shift, _) {
+  claim before beginning.choose(_, _, requests, reruns) {
     every name: Text {
-      shift.reruns.has(name) == options.rerun.has(name)
-        and not (shift.reruns.has(name) and shift.requests.has(name))
+      reruns.has(name) == options.rerun.has(name) and not (reruns.has(name) and requests.has(name))
+    }
+  }
+
+  claim before night.run(_, jobs, beginnings) {
+    any beginning.choose(given, _, _, _) returned chosen { given == jobs and chosen == beginnings }
+  }
+
+  // A job that has finished on this night only runs again if it's named, and then as a rerun.
+  claim before night.run(shift, jobs, beginnings) {
+    beginnings.size == jobs.size and every at, job in jobs {
+      match beginnings[at] {
+        :first_step | :by_hand(_) => is_known_unfinished(shift.night, job)
+        :rerun => options.rerun.has(job.name)
+        :skipped => not options.rerun.has(job.name)
+      }
     }
   }
 
   // A rerun never builds on its job's earlier output, or touches what a later finished job wrote.
-  claim before night.run(shift, jobs) {
+  claim before night.run(shift, jobs, _) {
     every at, job in jobs {
-      if shift.reruns.has(job.name) and not is_known_unfinished(shift.night, job) {
+      if options.rerun.has(job.name) and not is_known_unfinished(shift.night, job) {
         not rerun.can_get_its_own_output(job) and every later in at + 1..jobs.size {
           is_known_unfinished(shift.night, jobs[later])
             or not rerun.can_reach_the_output_of(job, jobs[later])
@@ -82,7 +97,7 @@ fn run(options: Options) -> u8 {
     return report_error(exit_not_started, "--restart: {e.problem}")
   }
 
-  reruns = by_hand.parse_reruns(options.rerun, jobs, requests) catch e {
+  reruns = rerun.parse_names(options.rerun, jobs, requests) catch e {
     return report_error(exit_not_started, "--rerun: {e.problem}")
   }
 
@@ -101,16 +116,16 @@ fn run(options: Options) -> u8 {
     return report_error(exit_not_started, "--rerun: {refusal.explain(jobs)}")
   }
 
+  beginnings = beginning.choose(jobs, finished, requests, reruns)
   shift = Shift {
     data,
     data_path: options.data.path(),
     night: options.night,
     initiators: options.initiators,
-    requests,
-    reruns,
   }
 
-  (report, signal) = sockets.until_signal(stop_signals, time_to_stop, () => night.run(shift, jobs))
+  (report, signal) =
+    sockets.until_signal(stop_signals, time_to_stop, () => night.run(shift, jobs, beginnings))
   io.write_stdout(report.log) catch e { return report_error(exit_trouble, "the log is lost: {e}") }
   if signal is some(received) { Signals.exit_with_signal(received) }
   if report.trouble is some(error) {

@@ -3,8 +3,8 @@ import cores
 import io
 import tasks
 import ./background { in_background }
+import ./beginning { Beginning }
 import ./board { Board, Initiators }
-import ./by_hand { Requests }
 import ./data_folder { Night }
 import ./footprint { Clash }
 import ./job_log { JobLog }
@@ -19,16 +19,8 @@ shared port Schedule = Board { try_start, end, has_ended, has_free_initiator }
 
 const job_ended = tasks.Notify.new()
 
-// Where and how the jobs run. `data_path` is the path of `data`, and `reruns` names the jobs that
-// are to run even if they've finished.
-pub data Shift {
-  data: read io.Folder,
-  data_path: Path,
-  night: Night,
-  initiators: Initiators,
-  requests: Requests,
-  reruns: Set<Text>,
-}
+// Where and how the jobs run. `data_path` is the path of `data`.
+pub data Shift { data: read io.Folder, data_path: Path, night: Night, initiators: Initiators }
 
 table Ending | label: Str         | is_finished: Bool {
   finished   | "finished"         | true
@@ -39,16 +31,19 @@ table Ending | label: Str         | is_finished: Bool {
   stopped    | "stopped"          | false
 }
 
-data JobReport { log: JobLog, ending: Ending = :stopped, is_rerun: Bool = false }
+data JobReport { log: JobLog, ending: Ending = :stopped }
 
 // `trouble` is a failure of the data folder that stopped every job.
 pub data Report { log: Text, all_finished: Bool, trouble: io.Error? }
 
-pub fn run(shift: Shift, jobs: [Job]) -> Report {
+// `beginnings` says how each of the jobs is to begin.
+pub fn run(shift: Shift, jobs: [Job], beginnings: [Beginning]) -> Report {
+  require beginnings.size == jobs.size
+
   began = Clock.monotonic()
   var reports = jobs.map(_ => JobReport { log: JobLog(began) })
   trouble: io.Error? = {
-    run_jobs(shift, jobs, edit reports)
+    run_jobs(shift, jobs, beginnings, edit reports)
     none
   } catch e {
     e
@@ -73,53 +68,46 @@ pub fn find_finished(data: io.Folder, night: Night, jobs: [Job]) -> List<Bool> {
 }
 
 // A job that fails here cancels the others, and never lets go of its files.
-fn run_jobs(shift: Shift, jobs: [Job], edit reports: [JobReport]) {
-  require reports.size == jobs.size
-  claim never uses files except [take_turn, data_folder.has_finished]
+fn run_jobs(shift: Shift, jobs: [Job], beginnings: [Beginning], edit reports: [JobReport]) {
+  require beginnings.size == jobs.size and reports.size == jobs.size
+  claim never uses files except [take_turn]
   claim never uses programs except [take_turn]
 
-  // A job that has finished on this night only runs again if it's named, and then as a rerun.
-  claim before take_turn(_, _, at, is_rerun, _) {
-    if is_rerun {
-      shift.reruns.has(jobs[at].name)
-    } else {
-      is_known_unfinished(shift.night, jobs[at])
-    }
+  // Each job begins as was decided, and one that's to be skipped takes no turn.
+  claim before take_turn(_, _, at, beginning, _) {
+    beginning == beginnings[at] and beginning is not :skipped
   }
 
   with Schedule = Board(jobs, shift.initiators) {
-    for at, job in jobs {
-      invariant every done in 0..at {
-        reports[done].ending is :earlier
-          or if reports[done].is_rerun {
-            shift.reruns.has(jobs[done].name)
-          } else {
-            is_known_unfinished(shift.night, jobs[done])
-          }
-      }
-
-      has_finished = data_folder.has_finished(shift.data, shift.night, job)
-      reports[at].is_rerun = has_finished and shift.reruns.has(job.name)
-      if reports[at].is_rerun {
-        reports[at].log.note(
-          "the job is being rerun: it had already finished on night {shift.night}"
-        )
-      } else if has_finished {
-        reports[at].log.note("the job is skipped: it has already finished on night {shift.night}")
-        reports[at].ending = :earlier
-        Schedule.end(at, true)
+    for at, beginning in beginnings {
+      edit report = reports[at]
+      already = "already finished on night {shift.night}"
+      match beginning {
+        :first_step | :by_hand(_) => {}
+        :rerun => report.log.note("the job is being rerun: it had {already}")
+        :skipped => {
+          report.log.note("the job is skipped: it has {already}")
+          report.ending = :earlier
+          Schedule.end(at, true)
+        }
       }
     }
 
     tasks.each(edit reports, (at, report) => {
-      if report.ending is not :earlier {
-        report.ending = take_turn(shift, jobs, at, report.is_rerun, edit report.log)
+      if beginnings[at] is not :skipped {
+        report.ending = take_turn(shift, jobs, at, beginnings[at], edit report.log)
       }
     })
   }
 }
 
-fn take_turn(shift: Shift, jobs: [Job], at: Size, is_rerun: Bool, edit log: JobLog) -> Ending {
+fn take_turn(
+  shift: Shift,
+  jobs: [Job],
+  at: Size,
+  beginning: Beginning,
+  edit log: JobLog,
+) -> Ending {
   // A job runs its commands and touches files only while the board has it running.
   claim never uses files except [run_job]
   claim never uses programs except [run_job]
@@ -134,13 +122,13 @@ fn take_turn(shift: Shift, jobs: [Job], at: Size, is_rerun: Bool, edit log: JobL
       and (run_job never called or run_job returned _)
   }
 
-  claim before run_job(_, _, as_rerun, _) { as_rerun == is_rerun }
+  claim before run_job(_, _, given, _) { given == beginning }
   claim if succeeds { Schedule.end called }
   claim run_job.calls.size <= 1
 
   ending =
-    wait_for_turn(shift, jobs, at, edit log) else run_job(shift, jobs[at], is_rerun, edit log)
-  if is_rerun and not ending.is_finished {
+    wait_for_turn(shift, jobs, at, edit log) else run_job(shift, jobs[at], beginning, edit log)
+  if beginning is :rerun and not ending.is_finished {
     log.detail("its earlier finish still stands, so a later run skips it unless it's rerun")
   }
 
@@ -180,7 +168,7 @@ fn explain_clash(other: Job, clash: Clash) -> Text {
   "{other.name}, which {clash.theirs.verb} {clash.file}, a file that this job {clash.mine.verb}"
 }
 
-fn run_job(shift: Shift, job: Job, is_rerun: Bool, edit log: JobLog) -> Ending {
+fn run_job(shift: Shift, job: Job, beginning: Beginning, edit log: JobLog) -> Ending {
   // The job is saved at most once, from a whole draft of the history that its steps ended with.
   claim before data_folder.draft(_, history) {
     any runner.run_steps returned work { work.history == history }
@@ -201,11 +189,11 @@ fn run_job(shift: Shift, job: Job, is_rerun: Bool, edit log: JobLog) -> Ending {
 
   // A wrong choice of restart step runs no step, and a right one goes on from what was restored.
   claim before resume.take_up(_, _, night, request, _) {
-    night == shift.night and shift.requests.get(job.name) == request
+    night == shift.night and beginning == :by_hand(request)
   }
 
   claim before runner.run_steps(_, kept, _, _) {
-    if shift.requests.has(job.name) and not job.steps.is_empty() {
+    if beginning is :by_hand(_) {
       any resume.take_up returned some(work) { work.history == kept.history }
     } else {
       kept.history.is_empty()
@@ -213,7 +201,7 @@ fn run_job(shift: Shift, job: Job, is_rerun: Bool, edit log: JobLog) -> Ending {
   }
 
   // A rerun keeps no work.
-  claim if is_rerun { resume.set_aside never called }
+  claim if beginning is :rerun { resume.set_aside never called }
 
   var workspace = Workspace(shift.data, job)
   log.note("the job starts")
@@ -221,7 +209,7 @@ fn run_job(shift: Shift, job: Job, is_rerun: Bool, edit log: JobLog) -> Ending {
   var to_keep: Work? = none
   problem: Text? = {
     watch = in_background(() => Watch.begin(workspace))
-    kept = if shift.requests.get(job.name) is some(request) and not job.steps.is_empty() {
+    kept = if beginning is :by_hand(request) {
       resume.take_up(workspace, watch, shift.night, request, edit log) else return :rejected
     } else {
       Work { watch, history: [], outputs: [] }
@@ -253,12 +241,12 @@ fn run_job(shift: Shift, job: Job, is_rerun: Bool, edit log: JobLog) -> Ending {
     log.note("the job is given up: {reason}")
     :given_up
   } else {
-    save_changes(workspace, shift.night, is_rerun, edit log)
+    save_changes(workspace, shift.night, beginning, edit log)
     :finished
   }
 
   if not ending.is_finished { log.detail(aftermath) }
-  if ending is :given_up and not is_rerun and to_keep is some(work) {
+  if ending is :given_up and beginning is not :rerun and to_keep is some(work) {
     resume.set_aside(workspace, shift.night, work, edit log)
   }
 
@@ -269,14 +257,19 @@ fn run_job(shift: Shift, job: Job, is_rerun: Bool, edit log: JobLog) -> Ending {
   ending
 }
 
-fn save_changes(workspace: Workspace, night: Night, is_rerun: Bool, edit log: JobLog) {
+fn save_changes(workspace: Workspace, night: Night, beginning: Beginning, edit log: JobLog) {
   tasks.uncanceled(forever, () => {
     in_background(() => data_folder.commit(workspace, night)) catch cores.Interrupted(_) {
       panic("nothing interrupts a save")
     }
   }) catch e {
     log.note("saving the job's changes fails, which stops the whole run: {e}")
-    otherwise = if is_rerun { "leave its earlier finish as it was" } else { "run this job again" }
+    otherwise = if beginning is :rerun {
+      "leave its earlier finish as it was"
+    } else {
+      "run this job again"
+    }
+
     log.detail("the next run will either save them all or {otherwise}")
     fail e
   }

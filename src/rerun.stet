@@ -1,8 +1,33 @@
-// Decides whether the finished jobs that are named by --rerun may run again.
+// Reads which jobs are named by --rerun, and decides whether the finished ones may run again.
 //
 // A file can't show what a command did with its records, so this goes by what the deck declares.
+import ./by_hand { InvalidRequest, Requests, find_job }
 import ./history { Outcome, current_version, is_skipped, obeys_skips }
 import ./jobs { Job, is_temporary }
+
+// Each of `options` is JOB. `requests` has the jobs that are to be restarted.
+pub fn parse_names(options: [Text], jobs: [Job], requests: Requests) -> Set<Text> {
+  claim if succeeds {
+    every name: Text { result.has(name) == options.has(name) }
+  }
+
+  claim if succeeds {
+    every name in options { not requests.has(name) }
+  }
+
+  var names = Set<Text>()
+  for name in options {
+    _ = find_job(jobs, name)
+    if names.has(name) { fail InvalidRequest { problem: "{name} is named twice" } }
+    if requests.has(name) {
+      fail InvalidRequest { problem: "{name} is also named by --restart" }
+    }
+
+    names.add(name)
+  }
+
+  names
+}
 
 // `job` and `later` are positions in the deck.
 pub data Refusal { job: Size, reason: Reason }
