@@ -205,9 +205,55 @@ fn run_job(shift: Shift, job: Job, beginning: Beginning, edit log: JobLog) -> En
 
   var workspace = Workspace(shift.data, job)
   log.note("the job starts")
-  var aftermath = "its permanent files are as they were before it started"
-  var to_keep: Work? = none
-  problem: Text? = {
+  result = work_on(edit workspace, shift, beginning, edit log)
+  ending: Ending = match result {
+    :rejected => return :rejected  // It has made no work files.
+    _ if tasks.is_canceled() => {
+      log.note("the job is stopped, along with the whole run")
+      log.detail(result.aftermath())
+      :stopped
+    }
+    :drafted => {
+      save_changes(workspace, shift.night, beginning, edit log)
+      :finished
+    }
+    :stuck(reason, _) | :changed_outside(reason) | :broken_off(reason) => {
+      log.note("the job is given up: {reason}")
+      log.detail(result.aftermath())
+      if result is :stuck(_, done) and beginning is not :rerun {
+        resume.set_aside(workspace, shift.night, done, edit log)
+      }
+
+      :given_up
+    }
+  }
+
+  clear_work_files(workspace, edit log)
+  ending
+}
+
+// How far a job has got, before anything is saved or kept.
+type WorkResult =
+  | drafted                          // Its changes are ready to save.
+  | rejected                         // The operator chose a wrong restart step.
+  | stuck(reason: Text, done: Work)  // It can't get past the step after those that are done.
+  | changed_outside(reason: Text)
+  | broken_off(reason: Text)
+
+// What's to be said of the job's files, if it isn't saved.
+fn WorkResult.aftermath(self) -> Str {
+  if self is :changed_outside(_) { return "none of its changes are saved" }
+  "its permanent files are as they were before it started"
+}
+
+// Runs the job's steps, and drafts its changes. This changes no permanent file.
+fn work_on(
+  edit workspace: Workspace,
+  shift: Shift,
+  beginning: Beginning,
+  edit log: JobLog,
+) -> WorkResult {
+  {
     watch = in_background(() => Watch.begin(workspace))
     kept = if beginning is :by_hand(request) {
       resume.take_up(workspace, watch, shift.night, request, edit log) else return :rejected
@@ -218,43 +264,16 @@ fn run_job(shift: Shift, job: Job, beginning: Beginning, edit log: JobLog) -> En
     done = runner.run_steps(edit workspace, kept, shift.data_path, edit log)
     in_background(() => data_folder.draft(workspace, done.history))
     in_background(() => watch.check_all(workspace, done.history))
-    none
+    WorkResult.drafted
   } catch e {
     match e {
-      GivenUp(given_up) => {
-        to_keep = given_up.done
-        given_up.reason
-      }
-      ChangedOutside(outside) => {
-        aftermath = "none of its changes are saved"
-        "{outside.changes.join(" and ")} from outside since the job started"
-      }
-      io.Error(error) => "{error}"
-      Stopped(_) | cores.Interrupted(_) => "the run was stopped"
+      GivenUp(given_up) => :stuck(given_up.reason, given_up.done)
+      ChangedOutside(outside) =>
+        :changed_outside("{outside.changes.join(" and ")} from outside since the job started")
+      io.Error(error) => :broken_off("{error}")
+      Stopped(_) | cores.Interrupted(_) => :broken_off("the run was stopped")
     }
   }
-
-  ending: Ending = if tasks.is_canceled() {
-    log.note("the job is stopped, along with the whole run")
-    :stopped
-  } else if problem is some(reason) {
-    log.note("the job is given up: {reason}")
-    :given_up
-  } else {
-    save_changes(workspace, shift.night, beginning, edit log)
-    :finished
-  }
-
-  if not ending.is_finished { log.detail(aftermath) }
-  if ending is :given_up and beginning is not :rerun and to_keep is some(work) {
-    resume.set_aside(workspace, shift.night, work, edit log)
-  }
-
-  as_cleanup(() => in_background(() => workspace.clear())) catch e {
-    log.detail("its work files weren't removed: {e}")
-  }
-
-  ending
 }
 
 fn save_changes(workspace: Workspace, night: Night, beginning: Beginning, edit log: JobLog) {
@@ -277,6 +296,12 @@ fn save_changes(workspace: Workspace, night: Night, beginning: Beginning, edit l
   log.note("the job finishes, and its changes are saved")
   as_cleanup(() => in_background(() => data_folder.tidy_after(workspace, night))) catch e {
     log.detail("old kept work wasn't removed: {e}")
+  }
+}
+
+fn clear_work_files(workspace: Workspace, edit log: JobLog) {
+  as_cleanup(() => in_background(() => workspace.clear())) catch e {
+    log.detail("its work files weren't removed: {e}")
   }
 }
 
