@@ -9,8 +9,9 @@ import ./job_log { JobLog }
 import ./jobs { Job }
 import ./kept_work { KeptStep, Work, history_of }
 import ./restart
-import ./runner { describe, explain_obstacle }
+import ./runner
 import ./watch { Changes, Watch }
+import ./wording { describe, explain_obstacle }
 import ./workspace { Workspace }
 
 // Keeps the work, and says where the job could be restarted. If keeping it fails, the job has only

@@ -1,15 +1,15 @@
-// Runs one job's steps, restarts it when one fails, and explains all that in its log.
+// Runs one job's steps, and restarts it when one fails.
 import cores
 import tasks
 import ./background { in_background }
-import ./futures { max_mixes }
 import ./history { Outcome, has_only_accepted_codes, is_skipped, obeys_skips, skip_reason }
 import ./job_log { JobLog }
-import ./jobs { Code, Condition, Job, is_temporary }
+import ./jobs { Code, Job }
 import ./kept_work { Work }
-import ./restart { Obstacle }
+import ./restart
 import ./shell
 import ./watch { Watch }
+import ./wording
 import ./workspace { MissingInput, Output, Workspace }
 
 // Why a job can't finish. `done` has the steps before the one that's at fault.
@@ -80,7 +80,7 @@ pub fn run_steps(edit workspace: Workspace, kept: Work, data_path: Path, edit lo
       and restart.is_safe(job, progress.history[..progress.restarted_at])
 
     if skip_reason(step, progress.history) is some(condition) {
-      log.note("{step.name} is skipped: {explain_skip(job, progress.history, condition)}")
+      wording.explain_skip(job, progress.history, condition, edit log)
       progress.history.push(:skipped)
       progress.outputs.push([])
       continue
@@ -89,9 +89,12 @@ pub fn run_steps(edit workspace: Workspace, kept: Work, data_path: Path, edit lo
     proof restart.a_safe_start_stays_safe(job, progress.history, progress.restarted_at)
     match run_step(workspace, watch, data_path, edit progress, edit log) {
       :passed(code) => {
-        log.note("{step.name} ends with code {code}")
         at = progress.history.size
-        report_files(workspace, at, progress.outputs[at], edit log)
+        wording.explain_pass(step, code, progress.outputs[at], edit log)
+        for name in in_background(() => workspace.tidy(at)) {
+          log.detail("{name} is thrown away, since it isn't declared")
+        }
+
         progress.history.push(:ran(code))
       }
       :failed(reason) => {
@@ -175,68 +178,20 @@ fn go_back(edit workspace: Workspace, watch: Watch, edit progress: Progress, edi
 
   // Other jobs keep their time limits meanwhile. A proof can follow a map, but not `cores.compute`.
   plan = cores.map([progress.history], history => restart.plan(job, history))[0]
-  for obstacle in plan.obstacles { explain_obstacle(job, obstacle, edit log) }
+  for obstacle in plan.obstacles { wording.explain_obstacle(job, obstacle, edit log) }
   progress.restarts += 1
-  rule = if plan.obstacles.any(obstacle => obstacle.need is :assumed) {
-    "that the cautious rule allows"
-  } else {
-    "from which no lost file is needed"
-  }
-
-  choice = "{job.steps[plan.start].name}, the latest step {rule}"
-  log.note("RESTART {progress.restarts} of {job.max_restarts} is at {choice}")
+  wording.explain_restart(job, plan, progress.restarts, edit log)
 
   for at in reverse plan.start..progress.outputs.size {
     if progress.history.get(at) is some(:skipped) { continue }
     workspace.undo(at)
-    step = job.steps[at]
-    log.detail("undo {step.name}")
-    for output in progress.outputs[at] { log.detail("  take back {describe(output)}") }
-    if at < progress.history.size {
-      for file in step.deletes.filter(file => not is_temporary(file)) {
-        log.detail("  take back the deletion of {file}")
-      }
-    }
+    has_passed = at < progress.history.size
+    wording.explain_undo(job.steps[at], progress.outputs[at], has_passed, edit log)
   }
 
   progress.history.truncate(plan.start)
   progress.outputs.truncate(plan.start)
   progress.restarted_at = proof_only(plan.start)
-}
-
-pub fn explain_obstacle(job: Job, obstacle: Obstacle, edit log: JobLog) {
-  reader = job.steps[obstacle.reader]
-  who = if obstacle.reader == obstacle.start { "it" } else { "the later step {reader.name}" }
-  needs = match obstacle.need {
-    :sure_to_run => "needs"
-    :might_run => "might run, and needs"
-    :assumed => "is assumed to need"
-  }
-
-  file = "{obstacle.file} from {job.steps[obstacle.writer].name}"
-  log.detail(
-    "can't restart at {job.steps[obstacle.start].name}: {who} {needs} {file}, which is gone"
-  )
-
-  if obstacle.need is :assumed {
-    mixes = "more than {max_mixes.with_commas()} mixes of codes"
-    log.detail("  that's the cautious rule, since the skips tell apart {mixes}")
-    return
-  }
-
-  // A step that was sure to run and replace the file would have removed the obstacle.
-  for step in job.steps[obstacle.start..obstacle.reader] {
-    if step.creates.has(obstacle.file) {
-      log.detail("  {step.name} creates it too, but isn't sure to run")
-    }
-  }
-}
-
-fn explain_skip(job: Job, history: [Outcome], condition: Condition) -> Text {
-  :ran(code) = history[condition.step] else panic("only a step that ran meets a condition")
-  tested = job.steps[condition.step].name
-  rule = "skip if {tested} {condition.comparison.symbol} {condition.code}"
-  "it says `{rule}`, and {tested} ended with code {code}"
 }
 
 // A step with no command just creates and deletes its files.
@@ -251,11 +206,7 @@ fn run_command(
   command = step.command else return :code(0)
   folder = data_path.inside(workspace.step_folder(at)) else panic("a job's name is a file name")
   run = shell.run(command, folder, attempt, step.time_limit)
-  if run.omitted_bytes > 0 {
-    log.detail("(the first {run.omitted_bytes} bytes are left out)")
-  }
-
-  for line in run.printed.utf8_lossy().lines() { log.detail("| {line}") }
+  wording.quote_command(run, edit log)
   run.exit
 }
 
@@ -288,24 +239,4 @@ fn judge(exit: shell.Exit, highest_accepted: Code, outputs: [Output]) -> Verdict
   }
 
   :passed(code)
-}
-
-fn report_files(workspace: Workspace, at: Size, outputs: [Output], edit log: JobLog) {
-  for output in outputs { log.detail("made {describe(output)}") }
-  for file in workspace.job.steps[at].deletes { log.detail("deleted {file}") }
-  for name in in_background(() => workspace.tidy(at)) {
-    log.detail("{name} is thrown away, since it isn't declared")
-  }
-}
-
-pub fn describe(output: Output) -> Text {
-  match output.effect {
-    :created(count) => "a new {output.file} of {count.with_noun("record", "records")}"
-    :extended(count) => "an addition of {count.with_noun("record", "records")} to {output.file}"
-    :ended_and_extended(count) => {
-      addition = "an addition of {count.with_noun("record", "records")} to {output.file}"
-      "{addition}, after a newline was supplied for its last one"
-    }
-    :overwritten | :removed => "the damage to {output.file}"
-  }
 }
