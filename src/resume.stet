@@ -1,14 +1,13 @@
 // Sets a given-up job's work aside, takes it up again at the step that the operator chose, and
 // explains both in the job's log.
-import cores
 import io
-import ./background { in_background }
+import ./background { compute_in_background, in_background }
 import ./by_hand { Request, Ruling }
 import ./data_folder { Night }
+import ./fallback
 import ./job_log { JobLog }
 import ./jobs { Job }
 import ./kept_work { KeptStep, Work, history_of }
-import ./restart
 import ./runner
 import ./watch { Changes, Watch }
 import ./wording { describe, explain_obstacle }
@@ -29,10 +28,7 @@ pub fn set_aside(workspace: Workspace, night: Night, work: Work, edit log: JobLo
   job = workspace.job
   count = work.history.size
   log.detail("it keeps {count.with_noun("step", "steps")} from before {job.steps[count].name}")
-  for file in lost { log.detail("the temporary file {file} is lost") }
-
-  plan = cores.map([work.history], history => restart.plan(job, history))[0]
-  for obstacle in plan.obstacles { explain_obstacle(job, obstacle, edit log) }
+  plan = fallback.choose(job, work.history, lost, edit log)
   log.detail("the latest safe step is {with_option(job, plan.start)} once it's mended")
 }
 
@@ -70,9 +66,7 @@ pub fn take_up(
 
   job = workspace.job
   (kept, changes) = find_kept(workspace, watch, night, request, edit log)
-
-  // Other jobs keep their time limits meanwhile.
-  ruling = cores.map([request], asked => by_hand.judge(job, kept, changes, asked))[0]
+  ruling = compute_in_background(request, asked => by_hand.judge(job, kept, changes, asked))
   if ruling.verdict is not :allowed {
     explain_rejection(job, kept, changes, ruling, edit log)
     return none

@@ -1,7 +1,7 @@
 // Runs one job's steps, and restarts it when one fails.
-import cores
 import tasks
 import ./background { in_background }
+import ./fallback
 import ./history { Outcome, has_only_accepted_codes, is_skipped, obeys_skips, skip_reason }
 import ./job_log { JobLog }
 import ./jobs { Code, Job }
@@ -172,13 +172,8 @@ fn go_back(edit workspace: Workspace, watch: Watch, edit progress: Progress, edi
     fail progress.given_up(watch, "it's allowed {limit}, and has none left")
   }
 
-  for file in in_background(() => workspace.lose_temporary_files(progress.history)) {
-    log.detail("the temporary file {file} is lost")
-  }
-
-  // Other jobs keep their time limits meanwhile. A proof can follow a map, but not `cores.compute`.
-  plan = cores.map([progress.history], history => restart.plan(job, history))[0]
-  for obstacle in plan.obstacles { wording.explain_obstacle(job, obstacle, edit log) }
+  lost = in_background(() => workspace.lose_temporary_files(progress.history))
+  plan = fallback.choose(job, progress.history, lost, edit log)
   progress.restarts += 1
   wording.explain_restart(job, plan, progress.restarts, edit log)
 
