@@ -140,7 +140,7 @@ pub fn draft(workspace: Workspace, history: [Outcome]) {
   data.make_folders("{folder}/remove", durable: false)
   data.save("{folder}/fingerprint", fingerprint(workspace.job), durable: false)
 
-  files = workspace.job.files().filter(file => not is_temporary(file))
+  files = workspace.job.permanent_files()
   prove every step in workspace.job.steps, file: Text {
     if step.changes(file) and not is_temporary(file) { files.has(file) }
   }

@@ -51,26 +51,32 @@ pub fn Condition.holds_for(self, code: Code) -> Bool {
 // A temporary file belongs to one job, and lasts until that job ends or fails.
 pub fn is_temporary(file: Str) -> Bool { file.starts_with("TEMP.") }
 
-// Every file that the job's steps declare, once each.
-pub fn Job.files(self) -> List<Text> {
+// Every permanent file that the job's steps declare, once each.
+pub fn Job.permanent_files(self) -> List<Text> {
+  claim every file in result { not is_temporary(file) }
   claim every step in @steps, file: Text {
-    if step.uses(file) { result.has(file) }
+    if step.uses(file) and not is_temporary(file) { result.has(file) }
   }
 
-  Set.of(@steps.flat_map(step => step.files())).keys()
+  Set.of(@steps.flat_map(step => step.files())).keys().filter(file => not is_temporary(file))
 }
 
 // Every file that the step declares, once each.
 pub fn Step.files(self) -> List<Text> { Set.of(@reads + @creates + @extends + @deletes).keys() }
-
-// The files that the step reads or extends.
-pub fn Step.inputs(self) -> List<Text> { @reads + @extends.filter(file => not @reads.has(file)) }
 
 // Whether the step is given the file's records, if there's such a file.
 pub fn Step.takes_in(self, file: Text) -> Bool {
   @reads.has(file)
     or @extends.has(file)
     or (@deletes.has(file) and @command is not none and not is_temporary(file))
+}
+
+// Lists the temporary files that the step takes in, and so may need after a restart.
+pub fn Step.temporary_files_taken_in(self) -> List<Text> {
+  claim every file: Text { result.has(file) == (is_temporary(file) and @takes_in(file)) }
+
+  @reads.filter(file => is_temporary(file))
+    + @extends.filter(file => is_temporary(file) and not @reads.has(file))
 }
 
 // Whether the step leaves a new version of the file.

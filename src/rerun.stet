@@ -79,7 +79,7 @@ pub fn refusal(jobs: [Job], finished: [Bool], named: Set<Text>) -> Refusal? {
     if not named.has(job.name) or not finished[at] { continue }
     if own_output(job) is some(file) { return Refusal { job: at, reason: :builds_on(file) } }
 
-    used = Set.of(job.files().filter(file => not is_temporary(file)))
+    used = Set.of(job.permanent_files())
     for later in at + 1..jobs.size {
       if finished[later] and changed_file(jobs[later], named, used) is some(file) {
         return Refusal { job: at, reason: :changed_by(later, file) }

@@ -141,7 +141,7 @@ fn find_obstacle(job: Job, kept: [Outcome], effects: [Effects]) -> Obstacle? {
     step = job.steps[reader]
     proof the_cautious_rule_finds_every_miss(job, kept, reader)
     if skip_reason(step, kept) is not none { continue }
-    inputs = step.inputs()
+    inputs = step.temporary_files_taken_in()
     for index, file in inputs {
       invariant every done in inputs[..index], writer: Size {
         not can_miss(job, kept, reader, done, writer)

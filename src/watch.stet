@@ -7,7 +7,7 @@ import file_details
 import io
 import system { FileTime }
 import ./history { Outcome, current_version }
-import ./jobs { Job, is_temporary }
+import ./jobs { Job }
 import ./restart
 import ./workspace { Workspace }
 
@@ -40,12 +40,8 @@ pub type Changes = Map<Text, Change>
 pub data ChangedOutside { changes: List<Text> }
 
 pub fn Watch.begin(workspace: Workspace) -> Watch {
-  var at_start = Map<Text, Sighting>()
-  for file in workspace.job.files() {
-    if not is_temporary(file) { at_start[file] = look_at(workspace.data, file) }
-  }
-
-  Watch { at_start }
+  files = workspace.job.permanent_files()
+  Watch { at_start: Map.of(files, file => (copy file, look_at(workspace.data, file))) }
 }
 
 // What has happened between the starts of two watches, to the files that both have.
