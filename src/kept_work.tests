@@ -56,8 +56,8 @@ test "kept work has its steps' codes and permanent files, and is only found on i
     expect not saved.contains("scratch") and not saved.contains("old\n")
 
     outputs = restore(workspace, 1, kept)
-    expect outputs.map(step => step.map(output => output.effect))
-      == [[:created(1)], [], [:extended(1), :ended_and_extended(1)]]
+    expect outputs.map(step => step.map(output => (output.effect, output.got_newline)))
+      == [[(:created(1), false)], [], [(:extended(1), false), (:extended(1), true)]]
     expect data.list_names(workspace.step_folder(0)) == ["NEW"]
     expect data.read_text(workspace.copy_of(0, "NEW")) == "made"
     expect data.read_text(workspace.copy_of(2, "NEW")) == "made\na\n"

@@ -208,9 +208,7 @@ fn run_command(
 type Verdict = passed(Code) | failed(reason: Text)
 
 fn judge(exit: shell.Exit, highest_accepted: Code, outputs: [Output]) -> Verdict {
-  spec is_undamaged = every output in outputs {
-    output.effect is :created(_) | :extended(_) | :ended_and_extended(_)
-  }
+  spec is_undamaged = every output in outputs { output.effect is :created(_) | :extended(_) }
 
   claim every code: Code {
     (result == :passed(code)) == (exit == :code(code) and code <= highest_accepted and is_undamaged)
@@ -227,7 +225,7 @@ fn judge(exit: shell.Exit, highest_accepted: Code, outputs: [Output]) -> Verdict
 
   for output in outputs {
     match output.effect {
-      :created(_) | :extended(_) | :ended_and_extended(_) => {}
+      :created(_) | :extended(_) => {}
       :overwritten => return :failed("it overwrote {output.file}, which it may only extend")
       :removed => return :failed("it didn't leave a file named {output.file}")
     }

@@ -84,10 +84,14 @@ pub fn explain_undo(step: Step, outputs: [Output], has_passed: Bool, edit log: J
 pub fn describe(output: Output) -> Text {
   match output.effect {
     :created(count) => "a new {output.file} of {count.with_noun("record", "records")}"
-    :extended(count) => "an addition of {count.with_noun("record", "records")} to {output.file}"
-    :ended_and_extended(count) => {
-      addition = "an addition of {count.with_noun("record", "records")} to {output.file}"
-      "{addition}, after a newline was supplied for its last one"
+    :extended(count) => {
+      newline = if output.got_newline {
+        ", after a newline was supplied for its last one"
+      } else {
+        ""
+      }
+
+      "an addition of {count.with_noun("record", "records")} to {output.file}{newline}"
     }
     :overwritten | :removed => "the damage to {output.file}"
   }

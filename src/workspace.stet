@@ -33,15 +33,15 @@ pub type Permissions = Int where 0 <= it <= 0o777
 pub data MissingInput { file: Text }
 
 // What a step did to a file that it creates or extends. Its own records begin at the byte `start`
-// of its copy, after any that it was given to add to.
-pub data Output { file: Text, effect: Effect, start: Size = 0 }
+// of its copy, after any that it was given to add to. `got_newline` says that the last of those had
+// no newline, so one was supplied before the addition.
+pub data Output { file: Text, effect: Effect, start: Size = 0, got_newline: Bool = false }
 
 pub type Effect =
   | created(records: Int)
   | extended(records: Int)
-  | ended_and_extended(records: Int)  // Its last record had no newline, so one was supplied first.
   | overwritten  // It was to be extended, but it no longer begins with its old records.
-  | removed  // It's no longer an ordinary file.
+  | removed      // It's no longer an ordinary file.
 
 fn Workspace.job_folder(self) -> Text { "{work_folder}/{@job.name}.{@id.hex(16)}" }
 
@@ -139,14 +139,23 @@ fn Workspace.prepare_file(self, history: [Outcome], file: Text) {
   }
 
   step = @job.steps[history.size]
-  if step.takes_in(file) and @locate(history, file) is some(source) {
-    @data.copy_file(source, @copy_of(history.size, file), durable: false)
-    if step.extends.has(file) { end_last_record(@data, @copy_of(history.size, file)) }
-  } else if step.reads.has(file) {
-    fail MissingInput { file }
-  } else if step.creates.has(file) or step.extends.has(file) {
-    @data.save(@copy_of(history.size, file), [], durable: false)
-  }
+  if step.takes_in(file) and @copy_in(history, file) { return }
+  if step.reads.has(file) { fail MissingInput { file } }
+  if step.creates.has(file) or step.extends.has(file) { @start_empty(history.size, file) }
+}
+
+// Gives the next step a copy of the file as the history has left it, ready to add to if the step
+// extends it. Returns false if there's no such file.
+fn Workspace.copy_in(self, history: [Outcome], file: Text) -> Bool {
+  source = @locate(history, file) else return false
+  path = @copy_of(history.size, file)
+  @data.copy_file(source, path, durable: false)
+  if @job.steps[history.size].extends.has(file) { end_last_record(@data, path) }
+  true
+}
+
+fn Workspace.start_empty(self, step: Size, file: Text) {
+  @data.save(@copy_of(step, file), [], durable: false)
 }
 
 // Makes the next step's copy of a file that it writes, without running it. `add_records` stands in
@@ -159,14 +168,10 @@ pub fn Workspace.restore(
   add_records: fn(io.File) fails io.Error,
 ) -> Output {
   @make_step_folder(history.size)
-  path = @copy_of(history.size, file)
-  if @job.steps[history.size].extends.has(file) and @locate(history, file) is some(source) {
-    @data.copy_file(source, path, durable: false)
-    end_last_record(@data, path)
-  } else {
-    @data.save(path, [], durable: false)
-  }
+  is_extended = @job.steps[history.size].extends.has(file)
+  if not (is_extended and @copy_in(history, file)) { @start_empty(history.size, file) }
 
+  path = @copy_of(history.size, file)
   edit_copy(@data, path, own_copy => add_records(own_copy))
   file_details.set_metadata(@data, path, mode: mode)
   output = @output(history, file)
@@ -219,7 +224,7 @@ fn Workspace.output(self, history: [Outcome], file: Text) -> Output {
 
   added = count_records(written, old_size + 1)
   if added > 0 {
-    return Output { file, effect: :ended_and_extended(added), start: old_size + 1 }
+    return Output { file, effect: :extended(added), start: old_size + 1, got_newline: true }
   }
 
   edit_copy(@data, path, own_copy => own_copy.resize(old_size))

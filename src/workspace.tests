@@ -73,12 +73,12 @@ test "an extended file has to keep its old records" {
 }
 
 test "a newline that was supplied has to stay, unless nothing is added" {
-  (contents, effect, start, kept) = each(
-    ("old\n", Effect.extended(0), 3, "old"),
-    ("old", Effect.extended(0), 3, "old"),
-    ("old\na\nb", Effect.ended_and_extended(2), 4, "old\na\nb"),
-    ("old\n\n", Effect.ended_and_extended(1), 4, "old\n\n"),
-    ("older\n", Effect.overwritten, 0, "older\n"),
+  (contents, effect, start, got_newline, kept) = each(
+    ("old\n", Effect.extended(0), 3, false, "old"),
+    ("old", Effect.extended(0), 3, false, "old"),
+    ("old\na\nb", Effect.extended(2), 4, true, "old\na\nb"),
+    ("old\n\n", Effect.extended(1), 4, true, "old\n\n"),
+    ("older\n", Effect.overwritten, 0, false, "older\n"),
   )
 
   with_workspace("step A\nextends F", workspace => {
@@ -92,7 +92,7 @@ test "a newline that was supplied has to stay, unless nothing is added" {
     expect data.read_text(path) == "old\n" and data.read_text("F") == "old"
     data.stage(path, contents, at: "NEW")
     data.rename("NEW", path)
-    expect workspace.outputs([]) == [Output { file: "F", effect, start }]
+    expect workspace.outputs([]) == [Output { file: "F", effect, start, got_newline }]
     expect data.read_text(path) == kept
     expect file_details.metadata_in(data, path)?.mode == mode
   })
