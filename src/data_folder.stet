@@ -3,26 +3,17 @@
 // A finished job's changes are gathered in a draft, which has a folder `put` of new versions and a
 // folder `remove` that names the files to delete. Renaming the draft into `ready` is the moment
 // that the job counts as finished. Its changes are then applied, by this run or the next, and the
-// emptied draft moves to `finished`, where it keeps the job from being run twice in one night.
-// It also has a file `fingerprint`, which tells the job from another of the same name.
-//
-// A rerun's draft gets a name of its own, so nothing ever touches the record of an earlier finish.
-import codec
+// emptied draft moves to `finished`, where finishes.stet reads it.
 import file_details
 import io
-import sha256
+import ./finishes
 import ./history { Outcome, current_version }
-import ./jobs { Job, is_temporary }
-import ./workspace { Workspace, abandon, work_folder }
-
-const ready_folder = ".restart/ready"
-const finished_folder = ".restart/finished"
-const kept_folder = ".restart/kept"
+import ./jobs { is_temporary }
+import ./layout { Night, finished_folder, kept_folder, ready_folder, work_folder }
+import ./workspace { Workspace, abandon }
 
 const permission_bits = 0o777
 const owner_reads = 0o400  // A draft has to be opened to be synced.
-
-pub type Night = Int where it >= 1
 
 // Completes the changes of a run that was killed, and throws away its unfinished jobs. The caller
 // has to hold the folder's lock.
@@ -44,77 +35,6 @@ pub fn recover(data: io.Folder) {
   }
 
   abandon(data, work_folder)
-  remove_spent_work(data, data.list_names(finished_folder))
-}
-
-fn draft_name(night: Night, job: Job) -> Text { "{night}.{job.name}" }
-
-// Where the job's work is kept, if it's given up on this night.
-pub fn kept_path(night: Night, job: Job) -> Text { "{kept_folder}/{draft_name(night, job)}" }
-
-pub fn has_finished(data: io.Folder, night: Night, job: Job) -> Bool {
-  data.exists("{finished_folder}/{draft_name(night, job)}")
-}
-
-// No job has a plus sign in its name.
-fn finish_name(night: Night, job: Job, earlier_finishes: Size) -> Text {
-  name = draft_name(night, job)
-  if earlier_finishes == 0 { name } else { "{name}+{earlier_finishes}" }
-}
-
-// How often the job has finished on this night.
-fn count_finishes(data: io.Folder, night: Night, job: Job) -> Size {
-  var count: Size = 0
-  while data.exists("{finished_folder}/{finish_name(night, job, count)}") { count += 1 }
-  count
-}
-
-// Other programs may have left names of their own among the drafts'.
-fn night_of(name: Str) -> Int? { name.cut('.').0.to_int() }
-
-fn latest_night(names: [Text]) -> Int? { names.filter_map(name => night_of(name)).max() }
-
-// Removes the work that these finished jobs have kept, and all that was kept on earlier nights.
-fn remove_spent_work(data: io.Folder, finished: [Text]) {
-  latest = latest_night(finished) else return
-  names = Set.of(finished)
-  for name in data.list_names(kept_folder) {
-    if names.has(name) or (night_of(name) is some(night) and night < latest) {
-      data.remove("{kept_folder}/{name}", durable: false)
-    }
-  }
-}
-
-// Call this once the job is saved. No run would use that work, and `recover` removes any that's
-// left.
-pub fn tidy_after(workspace: Workspace, night: Night) {
-  remove_spent_work(workspace.data, [draft_name(night, workspace.job)])
-}
-
-// A digest stands for the statements, since a deck may be more private than the data folder.
-fn fingerprint(job: Job) -> Text { codec.hex(sha256.sha256(job.statements.join("\n"))) }
-
-// Whether a different job of this name has finished on this night. Earlier versions of this program
-// saved no fingerprint, so their jobs count as unchanged.
-fn is_name_taken(data: io.Folder, night: Night, job: Job) -> Bool {
-  path = "{finished_folder}/{draft_name(night, job)}/fingerprint"
-  saved = data.read_text(path) catch io.Error { reason: :missing, .. } { return false }
-  saved != fingerprint(job)
-}
-
-// Says why these jobs mustn't be run on this night, if there's a reason. `recover` has to come
-// first.
-pub fn refusal(data: io.Folder, night: Night, jobs: [Job]) -> Text? {
-  if latest_night(data.list_names(finished_folder)) is some(latest) and latest > night {
-    return "a job has finished on night {latest} in that data folder, so earlier nights are refused"
-  }
-
-  names = jobs.filter(job => is_name_taken(data, night, job)).map(job => copy job.name)
-  match names {
-    [] => none
-    [name] => "a different job named {name} has already finished on night {night}"
-    else => "different jobs named {names.join(", ")} have already finished on night {night}"
-  }
 }
 
 // Gathers the changes of a job whose steps are all done. This changes no permanent file.
@@ -138,7 +58,7 @@ pub fn draft(workspace: Workspace, history: [Outcome]) {
   folder = workspace.draft_folder()
   data.make_folders("{folder}/put", durable: false)
   data.make_folders("{folder}/remove", durable: false)
-  data.save("{folder}/fingerprint", fingerprint(workspace.job), durable: false)
+  data.save("{folder}/fingerprint", finishes.fingerprint(workspace.job), durable: false)
 
   files = workspace.job.permanent_files()
   prove every step in workspace.job.steps, file: Text {
@@ -194,9 +114,11 @@ fn check_replaceable(data: io.Folder, file: Str) {
 // Makes the job's draft permanent. If this fails, the files may be half changed until `recover`
 // has run, so no other job may start.
 pub fn commit(workspace: Workspace, night: Night) {
-  claim never uses files except [count_finishes, io.Folder.rename, apply]
+  claim never uses files except [finishes.count, io.Folder.rename, apply]
   claim before apply(_, name) {
-    (any count_finishes returned count { name == finish_name(night, workspace.job, count) })
+    (any finishes.count returned count {
+      name == finishes.record_name(night, workspace.job, count)
+    })
       and any io.Folder.rename(_, from, to, _, _) returned _ {
         from == workspace.draft_folder() and to == "{ready_folder}/{name}"
       }
@@ -204,7 +126,8 @@ pub fn commit(workspace: Workspace, night: Night) {
 
   claim if succeeds { apply returned _ }
 
-  name = finish_name(night, workspace.job, count_finishes(workspace.data, night, workspace.job))
+  name =
+    finishes.record_name(night, workspace.job, finishes.count(workspace.data, night, workspace.job))
   workspace.data.rename(workspace.draft_folder(), "{ready_folder}/{name}")
   apply(workspace.data, name)
 }

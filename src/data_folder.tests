@@ -1,5 +1,6 @@
 import system { FakeDisk }
 import ./deck
+import ./jobs { Job }
 
 with Fs, Disk, FileInfo, FileControl = FakeDisk.new()
 
@@ -45,13 +46,13 @@ test "after a power cut, a job has finished with all of its changes, or has made
   Disk.restart(each(0..6))
 
   data = open_data()
-  if has_finished(data, 1, sample_job()) {
+  if finishes.has_finished(data, 1, sample_job()) {
     expect contents(data) == ["LEDGER=old\nnew\n", "REPORT="]
   } else {
     expect was_cut_off and contents(data) == ["CARDS=card\n", "LEDGER=old\n"]
   }
 
-  expect not has_finished(data, 2, sample_job()) and not data.exists(work_folder)
+  expect not finishes.has_finished(data, 2, sample_job()) and not data.exists(work_folder)
 }
 
 test "after a power cut, a job that's saved again has finished, with all of that or none" {
@@ -75,8 +76,9 @@ test "after a power cut, a job that's saved again has finished, with all of that
   Disk.restart(each(0..6))
 
   data = open_data()
-  expect has_finished(data, 1, sample_job()) and refusal(data, 1, [sample_job()]) is none
-  if count_finishes(data, 1, sample_job()) == earlier_finishes + 1 {
+  expect finishes.has_finished(data, 1, sample_job())
+    and finishes.refusal(data, 1, [sample_job()]) is none
+  if finishes.count(data, 1, sample_job()) == earlier_finishes + 1 {
     expect contents(data) == ["LEDGER=old\nnew\n", "REPORT="]
   } else {
     expect was_cut_off and contents(data) == ["CARDS=card\n", "LEDGER=old\n"]

@@ -1,13 +1,14 @@
-// Keeps the good steps of a job that's given up, so that a later run can go on from them.
+// Keeps the good steps of a job that's given up, so that a later run can go on from them, and
+// removes them once no run would.
 //
 // All of a job's kept work is in one file, so it's replaced or removed whole. That file has the
 // records that each step wrote, then a Contents that describes them, and then its position.
 import bytes { Bytes }
 import file_details
 import io
-import ./data_folder { Night, kept_path }
 import ./history { Outcome }
-import ./jobs { is_temporary }
+import ./jobs { Job, is_temporary }
+import ./layout { Night, finished_folder, kept_folder, latest_night, night_and_job, night_of }
 import ./watch { Watch }
 import ./workspace { Output, Permissions, Workspace }
 
@@ -32,6 +33,8 @@ pub fn history_of(steps: [KeptStep]) -> List<Outcome> {
 
   steps.map(step => step.outcome)
 }
+
+fn kept_path(night: Night, job: Job) -> Text { "{kept_folder}/{night_and_job(night, job)}" }
 
 // Saves the work, in place of any that the job has kept on this night.
 pub fn keep(workspace: Workspace, night: Night, work: Work) {
@@ -96,4 +99,23 @@ pub fn restore(workspace: Workspace, night: Night, steps: [KeptStep]) -> List<Li
   }
 
   outputs
+}
+
+// Removes the work that's of no more use, now that this job has been saved.
+pub fn remove_spent_by(workspace: Workspace, night: Night) {
+  remove_spent(workspace.data, [night_and_job(night, workspace.job)])
+}
+
+// Does the same for every job that has finished, in case an earlier run didn't get to it.
+pub fn remove_all_spent(data: io.Folder) { remove_spent(data, data.list_names(finished_folder)) }
+
+// Removes the work that these finished jobs have kept, and all that was kept on earlier nights.
+fn remove_spent(data: io.Folder, finished: [Text]) {
+  latest = latest_night(finished) else return
+  names = Set.of(finished)
+  for name in data.list_names(kept_folder) {
+    if names.has(name) or (night_of(name) is some(night) and night < latest) {
+      data.remove("{kept_folder}/{name}", durable: false)
+    }
+  }
 }

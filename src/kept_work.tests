@@ -1,4 +1,5 @@
 import system { FakeDisk }
+import ./data_folder
 import ./deck
 
 with Fs, Disk, FileInfo, FileControl = FakeDisk.new()

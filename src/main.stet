@@ -8,9 +8,12 @@ import ./background { in_background }
 import ./beginning
 import ./board { Initiators }
 import ./by_hand
-import ./data_folder { Night }
+import ./data_folder
 import ./deck
-import ./night { Shift, is_known_unfinished }
+import ./finishes { is_known_unfinished }
+import ./kept_work
+import ./layout { Night }
+import ./night { Shift }
 import ./rerun
 
 const stop_signals: List<unix.SignalKind> = [:int, :term, :hup]
@@ -47,12 +50,12 @@ fn run(options: Options) -> u8 {
   claim before night.run(_, _, _) { data_folder.recover returned _ }
 
   // A refused run starts no job, and a save that was completed just now counts toward a refusal.
-  claim before data_folder.refusal(_, _, _) { data_folder.recover returned _ }
+  claim before finishes.refusal(_, _, _) { data_folder.recover returned _ }
   claim before night.run(shift, jobs, _) {
-    data_folder.refusal(night: shift.night, jobs: jobs) returned none
+    finishes.refusal(night: shift.night, jobs: jobs) returned none
   }
 
-  claim if data_folder.refusal returned some(_) { succeeds and result == 2 }
+  claim if finishes.refusal returned some(_) { succeeds and result == 2 }
   claim if rerun.refusal returned some(_) { succeeds and result == 2 and night.run never called }
 
   // The jobs to rerun are just those that the operator named, and none is also to be restarted.
@@ -107,11 +110,12 @@ fn run(options: Options) -> u8 {
   }
 
   data_folder.recover(data)
-  if data_folder.refusal(data, options.night, jobs) is some(reason) {
+  kept_work.remove_all_spent(data)
+  if finishes.refusal(data, options.night, jobs) is some(reason) {
     return report_error(exit_not_started, reason)
   }
 
-  finished = night.find_finished(data, options.night, jobs)
+  finished = finishes.find(data, options.night, jobs)
   if rerun.refusal(jobs, finished, reruns) is some(refusal) {
     return report_error(exit_not_started, "--rerun: {refusal.explain(jobs)}")
   }

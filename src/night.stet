@@ -5,11 +5,12 @@ import tasks
 import ./background { in_background }
 import ./beginning { Beginning }
 import ./board { Board, Initiators }
-import ./data_folder { Night }
+import ./data_folder
 import ./footprint { Clash }
 import ./job_log { JobLog }
 import ./jobs { Job }
 import ./kept_work { Work }
+import ./layout { Night }
 import ./resume
 import ./runner { GivenUp, Stopped }
 import ./watch { ChangedOutside, Watch }
@@ -51,20 +52,6 @@ pub fn run(shift: Shift, jobs: [Job], beginnings: [Beginning]) -> Report {
 
   all_finished = reports.all(report => report.ending.is_finished)
   Report { log: final_log(shift.night, jobs, reports), all_finished, trouble }
-}
-
-pub spec fn is_known_unfinished(night: Night, job: Job) -> Bool {
-  data_folder.has_finished(night: night, job: job) returned false
-}
-
-// Says of each job whether it has finished on this night.
-pub fn find_finished(data: io.Folder, night: Night, jobs: [Job]) -> List<Bool> {
-  claim if succeeds {
-    result.size == jobs.size
-      and every at, job in jobs { result[at] or is_known_unfinished(night, job) }
-  }
-
-  jobs.map(job => data_folder.has_finished(data, night, job))
 }
 
 // A job that fails here cancels the others, and never lets go of its files.
@@ -294,7 +281,7 @@ fn save_changes(workspace: Workspace, night: Night, beginning: Beginning, edit l
   }
 
   log.note("the job finishes, and its changes are saved")
-  as_cleanup(() => in_background(() => data_folder.tidy_after(workspace, night))) catch e {
+  as_cleanup(() => in_background(() => kept_work.remove_spent_by(workspace, night))) catch e {
     log.detail("old kept work wasn't removed: {e}")
   }
 }

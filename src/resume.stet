@@ -3,11 +3,11 @@
 import io
 import ./background { compute_in_background, in_background }
 import ./by_hand { Request, Ruling }
-import ./data_folder { Night }
 import ./fallback
 import ./job_log { JobLog }
 import ./jobs { Job }
 import ./kept_work { KeptStep, Work, history_of }
+import ./layout { Night }
 import ./runner
 import ./watch { Changes, Watch }
 import ./wording { describe, explain_obstacle }

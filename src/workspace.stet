@@ -9,9 +9,7 @@ import io
 import ./background { in_background }
 import ./history { Outcome, current_version }
 import ./jobs { Job, is_temporary }
-
-// Where the workspaces are, inside the data folder.
-pub const work_folder = ".restart/work"
+import ./layout { work_folder }
 
 const owner_only = 0o700  // All of a folder's rights for its owner, and none for anyone else.
 const owner_writes = 0o200
