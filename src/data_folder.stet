@@ -4,16 +4,13 @@
 // folder `remove` that names the files to delete. Renaming the draft into `ready` is the moment
 // that the job counts as finished. Its changes are then applied, by this run or the next, and the
 // emptied draft moves to `finished`, where finishes.stet reads it.
-import file_details
 import io
 import ./finishes
 import ./history { Outcome, current_version }
 import ./jobs { is_temporary }
 import ./layout { Night, finished_folder, kept_folder, ready_folder, work_folder }
+import ./permissions { owner_reads }
 import ./workspace { Workspace, abandon }
-
-const permission_bits = 0o777
-const owner_reads = 0o400  // A draft has to be opened to be synced.
 
 // Completes the changes of a run that was killed, and throws away its unfinished jobs. The caller
 // has to hold the folder's lock.
@@ -94,7 +91,7 @@ fn draft_file(workspace: Workspace, history: [Outcome], file: Text) {
 
       // Staging gives the new version the old one's permissions. `mode` is for a file that's new.
       source = data.open(workspace.copy_of(step, file))
-      mode = (file_details.metadata_of(source).mode & permission_bits) | owner_reads
+      mode = permissions.of(source) | owner_reads  // A draft has to be opened to be synced.
       data.stage_with(file, at: "{folder}/put/{file}", mode: mode, durable: false, add => {
         source.read_with(chunk => add(chunk))
       })

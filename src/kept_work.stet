@@ -4,15 +4,14 @@
 // All of a job's kept work is in one file, so it's replaced or removed whole. That file has the
 // records that each step wrote, then a Contents that describes them, and then its position.
 import bytes { Bytes }
-import file_details
 import io
 import ./history { Outcome }
 import ./jobs { Job, is_temporary }
 import ./layout { Night, finished_folder, kept_folder, latest_night, night_and_job, night_of }
+import ./permissions { Permissions, private_file }
 import ./watch { Watch }
-import ./workspace { Output, Permissions, Workspace }
+import ./workspace { Output, Workspace }
 
-const owner_only = 0o600
 const position_bytes = 8
 
 // What a job has done since `watch` began. `outputs` has what each step in the history wrote.
@@ -39,14 +38,14 @@ fn kept_path(night: Night, job: Job) -> Text { "{kept_folder}/{night_and_job(nig
 // Saves the work, in place of any that the job has kept on this night.
 pub fn keep(workspace: Workspace, night: Night, work: Work) {
   data = workspace.data
-  data.save_with(workspace.kept_draft(), mode: owner_only, durable: false, add => {
+  data.save_with(workspace.kept_draft(), mode: private_file, durable: false, add => {
     var steps = List<KeptStep>(), position: Size = 0
     for at, outcome in work.history {
       var pieces = List<Piece>()
       for output in work.outputs[at] {
         if is_temporary(output.file) { continue }
         source = data.open(workspace.copy_of(at, output.file))
-        mode = file_details.metadata_of(source).mode & 0o777
+        mode = permissions.of(source)
         var size: Size = 0
         source.read_with(at: output.start, chunk => {
           add(chunk)

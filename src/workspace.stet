@@ -10,9 +10,7 @@ import ./background { in_background }
 import ./history { Outcome, current_version }
 import ./jobs { Job, is_temporary }
 import ./layout { work_folder }
-
-const owner_only = 0o700  // All of a folder's rights for its owner, and none for anyone else.
-const owner_writes = 0o200
+import ./permissions { Permissions, owner_writes, private_folder }
 
 // `id` tells it from the job's workspaces in other runs. `undone` counts each step's undone tries.
 pub type Workspace {
@@ -25,8 +23,6 @@ pub type Workspace {
 pub fn Workspace.new(data: io.Folder, job: Job) -> Workspace {
   Workspace { data, job, id: random_id(Int.max_value()) }
 }
-
-pub type Permissions = Int where 0 <= it <= 0o777
 
 pub data MissingInput { file: Text }
 
@@ -86,7 +82,7 @@ fn Workspace.make_step_folder(self, step: Size) {
   claim never uses files except [io.Folder.make_folders]
 
   @data.make_folders(@job_folder(), durable: false)
-  @data.make_folders(@step_folder(step), mode: owner_only, durable: false)
+  @data.make_folders(@step_folder(step), mode: private_folder, durable: false)
 }
 
 // Sets up the next step's folder. It's private, since any of its files may be.
@@ -307,8 +303,8 @@ fn discard(data: io.Folder, path: Str) {
 fn unlock(data: io.Folder, path: Str) -> Bool {
   found = file_details.metadata_in(data, path) else return false
   if found.kind != :folder { return false }
-  if found.mode & owner_only != owner_only {
-    file_details.set_metadata(data, path, mode: owner_only)
+  if found.mode & private_folder != private_folder {
+    file_details.set_metadata(data, path, mode: private_folder)
   }
 
   true
