@@ -297,55 +297,23 @@ proof fn an_unavoidable_miss_happens(
 pub proof fn no_step_is_left_with_a_lost_file(
   job: Job,
   history: [Outcome],
-  rerun: [Outcome],
+  way: [Outcome],
   reader: Size,
   file: Text,
   writer: Size,
 ) {
-  require history.size < job.steps.size and rerun.size <= job.steps.size
+  require history.size < job.steps.size and way.size <= job.steps.size
 
   spec start = plan(job, history).start
 
-  require start <= reader < rerun.size and rerun[..start] == history[..start]
-  require every at in start..rerun.size {
-    (rerun[at] is :skipped) == (skip_reason(job.steps[at], rerun[..at]) is not none)
-      and if rerun[at] is :ran(code) { code <= job.steps[at].highest_accepted }
+  require start <= reader < way.size and way[..start] == history[..start]
+  require every at in start..way.size {
+    (way[at] is :skipped) == (skip_reason(job.steps[at], way[..at]) is not none)
+      and if way[at] is :ran(code) { code <= job.steps[at].highest_accepted }
   }
 
-  require rerun[reader] is :ran(_) and is_temporary(file)
+  require way[reader] is :ran(_) and is_temporary(file)
   require job.steps[reader].reads.has(file) or job.steps[reader].extends.has(file)
 
-  claim if current_version(job, rerun[..reader], file) == :written_by(writer) { writer >= start }
-}
-
-// The other harm is to go back for nothing. Take a step that was passed over, and any way that the
-// job could have gone on from it. The obstacle's reader would have run, and been left with the lost
-// file. That leaves out an obstacle whose reader, or a step that would change its file first, tests
-// the code of a step that may be run again. Skips on any other steps make no difference.
-pub proof fn a_later_restart_would_miss_a_file(
-  job: Job,
-  history: [Outcome],
-  found: Obstacle,
-  rerun: [Outcome],
-) {
-  require history.size < job.steps.size and plan(job, history).obstacles.has(found)
-  require obeys_skips(job, rerun)
-  require found.start <= history.size and found.start <= found.reader < rerun.size
-  require rerun[..found.start] == history[..found.start]
-  require every at in found.start..=found.reader {
-    if at == found.reader or job.steps[at].changes(found.file) {
-      every condition in job.steps[at].skip_if {
-        condition.step < found.start
-          or (condition.step < at and is_skipped(job.steps[condition.step], history[..found.start]))
-      }
-    }
-  }
-
-  spec reader = job.steps[found.reader]
-
-  claim rerun[found.reader] is :ran(_)
-  claim is_temporary(found.file)
-    and (reader.reads.has(found.file) or reader.extends.has(found.file))
-  claim found.writer < found.start
-    and is_written_by(job, rerun[..found.reader], found.writer, found.file)
+  claim if current_version(job, way[..reader], file) == :written_by(writer) { writer >= start }
 }

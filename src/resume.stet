@@ -14,7 +14,7 @@ import ./wording { describe, explain_obstacle }
 import ./workspace { Workspace }
 
 // Keeps the work, and says where the job could be restarted. If keeping it fails, the job has only
-// lost its chance of a shorter rerun, so the others go on.
+// lost its chance of a restart by hand, so the others go on.
 pub fn set_aside(workspace: Workspace, night: Night, work: Work, edit log: JobLog) {
   lost = as_cleanup(() => in_background(() => {
     files = workspace.lose_temporary_files(work.history)

@@ -35,7 +35,8 @@ pub fn World.note_change(edit self, file: Text) {
   if @files.has(file) { @editions[file] = @last_edition } else { _ = @editions.swap_remove(file) }
 }
 
-// Gives the ticket's three rules, in its order. Returns the words for one that's broken.
+// Tries README.md's three rules for a restart by hand, in its order. Returns the words for one
+// that's broken.
 fn World.fault(self, job: DrawnJob, start: Int) -> Text? {
   if start == 0 { return none }
   kept = @kept.get(job.name) else return "after S0: it wasn't kept"
