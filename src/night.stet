@@ -40,6 +40,9 @@ pub data Report { log: Text, all_finished: Bool, trouble: io.Error? }
 // `beginnings` says how each of the jobs is to begin.
 pub fn run(shift: Shift, jobs: [Job], beginnings: [Beginning]) -> Report {
   require beginnings.size == jobs.size
+  claim before run_jobs(given_shift, given_jobs, given_beginnings, _) {
+    given_shift.night == shift.night and given_jobs == jobs and given_beginnings == beginnings
+  }
 
   began = Clock.monotonic()
   var reports = jobs.map(_ => JobReport { log: JobLog(began) })

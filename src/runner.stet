@@ -76,6 +76,7 @@ pub fn run_steps(edit workspace: Workspace, kept: Work, data_path: Path, edit lo
     // Each failure so far has used one restart.
     invariant go_back.calls.size == progress.restarts <= job.max_restarts
     invariant progress.history.starts_with(kept.history)
+    invariant obeys_skips(job, progress.history) and has_only_accepted_codes(job, progress.history)
     invariant progress.restarted_at <= progress.history.size
       and restart.is_safe(job, progress.history[..progress.restarted_at])
 
