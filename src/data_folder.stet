@@ -57,12 +57,7 @@ pub fn draft(workspace: Workspace, history: [Outcome]) {
   data.make_folders("{folder}/remove", durable: false)
   data.save("{folder}/fingerprint", finishes.fingerprint(workspace.job), durable: false)
 
-  files = workspace.job.permanent_files()
-  prove every step in workspace.job.steps, file: Text {
-    if step.changes(file) and not is_temporary(file) { files.has(file) }
-  }
-
-  for file in files { draft_file(workspace, history, file) }
+  for file in workspace.job.permanent_files() { draft_file(workspace, history, file) }
 
   data.sync_tree(folder)
 }
