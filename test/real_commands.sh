@@ -3,7 +3,13 @@
 set -eu
 . "$(dirname "$0")/helpers.sh"
 
-# The example in README.md.
+# The first example in README.md.
+expect_exit 0 "$(dirname "$0")/../examples/first.deck" data
+expect_log 'RESTART 1 of 2 is at SORT'
+expect_file LEDGER 'ann 40\nbob 35\ncal 38\n'
+
+# The larger deck, whose LEDGER the rest of this script goes on with.
+rm -r data
 expect_exit 0 "$(dirname "$0")/../examples/class.deck" data
 expect_log 'RESTART 1 of 2 is at SORT'
 expect_file LEDGER 'ann 800\nbob 700\ncal 760\n'

@@ -4,7 +4,16 @@
 set -eu
 . "$(dirname "$0")/helpers.sh"
 
-mkdir data
+# The example in README.md.
+cp "$(dirname "$0")/../examples/class.deck" .
+expect_exit 0 class.deck data
+echo 'dee 20' >> data/CARDS
+expect_exit 0 class.deck data --rerun ROSTER
+expect_file NAMES 'cal\nann\nbob\ndee\n'
+expect_refusal 'PAYROLL.*own output in LEDGER' class.deck data --rerun PAYROLL
+
+# A roster is rerun on corrected cards, alone and with the job that prints it, and then on bad ones.
+rm -r data; mkdir data
 printf 'bob 35\nann 4\n' > data/CARDS
 cat > night.deck <<'END'
 job ROSTER
